@@ -1,0 +1,12 @@
+// The characters that have a meaning of their own in output, and so are never drawn for a marker.
+
+// What programs put in place of the characters that they hide.
+pub const mask_chars = ascii_set("*xX#.")
+
+// What programs put between the groups of a card number. A form turns a space into a plus.
+pub const separators = ascii_set(" -+")
+
+// If a marker could hold an X, "abcdXXXX" might seem to show five of its characters and not four.
+pub fn can_be_drawn(byte: u8) -> Bool { not mask_chars.has(byte) and not separators.has(byte) }
+
+pub fn is_visible(byte: u8) -> Bool { byte is '!'..='~' }

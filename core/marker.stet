@@ -1,0 +1,77 @@
+// A planted value, and the part of it that mustn't show.
+
+import ./chars
+import ./values { Shape }
+
+// How much of a marker may show.
+pub data Policy {
+  // How many characters at each end may show. A token's prefix always may, and it counts toward
+  // `allow_first`.
+  allow_first: Size = 0,
+  allow_last: Size = 0,
+}
+
+// Why a marker couldn't be planted.
+pub type Problem =
+  | name_taken(Text)
+  | not_visible_ascii
+  | alphabet_too_small
+  | too_short(Int)  // This holds the least size that would do.
+  | nothing_secret
+
+Problem is Shown {
+  fn text(self) -> Text {
+    match self {
+      :name_taken(name) => "there's already a marker named {name}"
+      :not_visible_ascii => "a prefix or an alphabet has to be visible ASCII, with no spaces"
+      :alphabet_too_small => "an alphabet needs two characters besides masks and separators"
+      :too_short(least) => "a value with under {least} random characters could show up by chance"
+      :nothing_secret => "the policy allows the whole value to show"
+    }
+  }
+}
+
+// The odds against a run of unrelated characters matching a marker, at which it's told from chance.
+const distinctive_odds = 1_000_000_000
+
+pub type Marker {
+  pub readonly name: Text,
+  pub readonly value: Text,
+
+  // The characters before `secret_start`, and from `secret_end` on, are allowed to show.
+  pub readonly secret_start: Size,
+  pub readonly secret_end: Size,
+}
+  claim @secret_start < @secret_end <= @value.size
+
+// Refuses a shape whose values couldn't be told from ordinary output.
+pub fn check_shape(shape: Shape) fails Problem {
+  if not concat([shape.prefix, shape.alphabet]).all(chars.is_visible) { fail :not_visible_ascii }
+  if shape.alphabet.size < 2 { fail :alphabet_too_small }
+
+  least = size_for_odds(shape.alphabet.size, distinctive_odds)
+  if shape.drawn_size < least { fail :too_short(least) }
+}
+
+// How many characters have to match before the odds against it are at least `odds` to 1.
+fn size_for_odds(alphabet_size: Int, odds: Int) -> Size {
+  require alphabet_size >= 2
+
+  var size = 1, left = odds
+  while left > alphabet_size {
+    decreases left
+
+    left = left.ceil_div(alphabet_size)
+    size += 1
+  }
+
+  size
+}
+
+pub fn Marker.new(name: Str, value: Str, shape: Shape, policy: Policy) -> Marker fails Problem {
+  secret_start = max(shape.prefix.size, policy.allow_first)
+  secret_end = value.size - policy.allow_last
+  if secret_start >= secret_end { fail :nothing_secret }
+
+  Marker { name, value, secret_start, secret_end }
+}
