@@ -3,10 +3,13 @@
 pub module
 
 import ./core/marker { Marker }
+import ./core/output
 import ./core/values { Shape }
 
 pub type Policy = marker.Policy
 pub type Problem = marker.Problem
+pub type Output = output.Output
+pub type WriteRange = output.WriteRange
 
 // Alphabets for `Markers.token`.
 pub const digits: Str = values.digits
