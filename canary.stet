@@ -2,13 +2,16 @@
 
 pub module
 
+import ./core/finding
 import ./core/marker { Marker }
 import ./core/output
+import ./core/search
 import ./core/values { Shape }
 
 pub type Policy = marker.Policy
 pub type Problem = marker.Problem
 pub type Output = output.Output
+pub type Finding = finding.Finding
 pub type WriteRange = output.WriteRange
 
 // Alphabets for `Markers.token`.
@@ -56,4 +59,16 @@ fn Markers.plant(edit self, name: Str, shape: Shape, policy: Policy) -> Text fai
 
   @planted.push(Marker.new(name, value, shape, policy))
   value
+}
+
+// Finds each place where a marker reached a destination. The findings are in the order of the
+// destinations' first writes, and then of their offsets.
+pub fn Markers.search(self, written: Output) -> List<Finding> {
+  var findings = List<Finding>()
+  for destination, stream in output.streams_of(written) {
+    sightings = search.find_leaks(@planted, stream.bytes)
+    findings.append(finding.describe(sightings, @planted, destination, stream))
+  }
+
+  findings
 }

@@ -6,6 +6,9 @@ pub const mask_chars = ascii_set("*xX#.")
 // What programs put between the groups of a card number. A form turns a space into a plus.
 pub const separators = ascii_set(" -+")
 
+pub const line_breaks = ascii_set("\r\n")
+pub const blanks = ascii_set(" \t\r\n")
+
 // If a marker could hold an X, "abcdXXXX" might seem to show five of its characters and not four.
 pub fn can_be_drawn(byte: u8) -> Bool { not mask_chars.has(byte) and not separators.has(byte) }
 

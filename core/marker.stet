@@ -41,6 +41,9 @@ pub type Marker {
   // The characters before `secret_start`, and from `secret_end` on, are allowed to show.
   pub readonly secret_start: Size,
   pub readonly secret_end: Size,
+
+  // Whether it may be written in groups of four, as a card number is.
+  is_grouped: Bool,
 }
   claim @secret_start < @secret_end <= @value.size
 
@@ -73,5 +76,8 @@ pub fn Marker.new(name: Str, value: Str, shape: Shape, policy: Policy) -> Marker
   secret_end = value.size - policy.allow_last
   if secret_start >= secret_end { fail :nothing_secret }
 
-  Marker { name, value, secret_start, secret_end }
+  Marker { name, value, secret_start, secret_end, is_grouped: shape.kind is :card_number }
 }
+
+// Whether a separator may come before this character.
+pub fn Marker.starts_group(self, index: Int) -> Bool { @is_grouped and index % 4 == 0 }

@@ -1,0 +1,52 @@
+// Output with some number of encodings removed.
+//
+// What encoded text means depends on where a reader starts, and the text around a secret can't be
+// trusted to say where that is. So a layer isn't a string. Each node is the byte that's read from
+// one starting place, with a link to the node that's read after it. Readings that are out of step
+// run side by side, and join where they fall into step.
+
+import ./chars
+
+pub data Node {
+  byte: u8,
+
+  // How far ahead the next node is, or 0 if the reading ends here.
+  step: u32 = 0,
+
+  // Where the byte starts, which in the outermost layer is an offset in the output.
+  source: Size,
+}
+
+// Every reading ends at this node. It leads to itself, and its byte matches nothing.
+pub const dead_end = 0
+
+pub data Layer { nodes: List<Node> = [Node { byte: 0, source: 0 }] }
+
+pub fn Layer.byte(self, at: Int) -> u8 { @nodes[at].byte }
+
+pub fn Layer.next(self, at: Int) -> Int {
+  step = @nodes[at].step
+  if step == 0 { dead_end } else { at + step }
+}
+
+// The first node from `at` on whose byte isn't in the set.
+pub fn Layer.skip(self, at: Int, set: AsciiSet) -> Int {
+  var node = at
+  while set.has(@byte(node)) { node = @next(node) }
+  node
+}
+
+// Passes over a line break, if there's one here, and the next line's indentation.
+pub fn Layer.skip_wrap(self, at: Int) -> Int {
+  if chars.line_breaks.has(@byte(at)) { @skip(at, chars.blanks) } else { at }
+}
+
+// The outermost layer, which has only one reading.
+pub fn of_output(bytes: [u8]) -> Layer {
+  var layer = Layer {}
+  for source, byte in bytes {
+    layer.nodes.push(Node { byte, step: if source + 1 < bytes.size { 1 } else { 0 }, source })
+  }
+
+  layer
+}

@@ -1,0 +1,13 @@
+import canary { Finding, Markers, Output }
+
+// Searches a log that was written all at once.
+pub fn search_log(markers: Markers, log: [u8]) -> List<Finding> {
+  var output = Output()
+  output.write("log", log)
+  markers.search(output)
+}
+
+pub fn only(findings: [Finding]) -> Finding {
+  [finding] = findings else panic("there are {findings.size} findings, and not one")
+  finding
+}
