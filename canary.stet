@@ -2,6 +2,7 @@
 
 pub module
 
+import ./core/encoding
 import ./core/finding
 import ./core/marker { Marker }
 import ./core/output
@@ -12,12 +13,16 @@ pub type Policy = marker.Policy
 pub type Problem = marker.Problem
 pub type Output = output.Output
 pub type Finding = finding.Finding
+pub type Encoding = encoding.Encoding
 pub type WriteRange = output.WriteRange
 
 // Alphabets for `Markers.token`.
 pub const digits: Str = values.digits
 pub const hex_digits = "0123456789abcdef"
 pub const letters_and_digits: Str = values.letters_and_digits
+
+// Enough for base64 in a URL in a JSON string.
+pub const default_depth = 3
 
 // The fake secrets of one test.
 pub type Markers { random_bytes: List<u8>, planted: List<Marker> }
@@ -61,12 +66,12 @@ fn Markers.plant(edit self, name: Str, shape: Shape, policy: Policy) -> Text fai
   value
 }
 
-// Finds each place where a marker reached a destination. The findings are in the order of the
-// destinations' first writes, and then of their offsets.
-pub fn Markers.search(self, written: Output) -> List<Finding> {
+// Finds each place where a marker reached a destination, under up to `depth` encodings. The
+// findings are in the order of the destinations' first writes, and then of their offsets.
+pub fn Markers.search(self, written: Output, depth: Size = default_depth) -> List<Finding> {
   var findings = List<Finding>()
   for destination, stream in output.streams_of(written) {
-    sightings = search.find_leaks(@planted, stream.bytes)
+    sightings = search.find_leaks(@planted, stream.bytes, depth)
     findings.append(finding.describe(sightings, @planted, destination, stream))
   }
 

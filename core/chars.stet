@@ -1,4 +1,4 @@
-// The characters that have a meaning of their own in output, and so are never drawn for a marker.
+// The characters that have a meaning of their own in output.
 
 // What programs put in place of the characters that they hide.
 pub const mask_chars = ascii_set("*xX#.")
@@ -8,6 +8,9 @@ pub const separators = ascii_set(" -+")
 
 pub const line_breaks = ascii_set("\r\n")
 pub const blanks = ascii_set(" \t\r\n")
+
+// Every character that an encoding, a separator or a wrapped line can be made of.
+pub const syntax = "ABCDEFGHIJKLMNOPQRSTUVWXYZabcdefghijklmnopqrstuvwxyz0123456789+/-_=:, \t\r\n"
 
 // If a marker could hold an X, "abcdXXXX" might seem to show five of its characters and not four.
 pub fn can_be_drawn(byte: u8) -> Bool { not mask_chars.has(byte) and not separators.has(byte) }

@@ -1,13 +1,17 @@
 // What a search reports.
 
+import ./encoding { Encoding }
 import ./marker { Marker }
 import ./output { Stream, WriteRange }
-import ./scan { Sighting }
+import ./sighting { Sighting }
 
 // One leak of one marker. Offsets count bytes from 0, and an end is just past the last byte.
 pub data Finding {
   marker: Text,
   destination: Text,
+
+  // What has to be decoded to read it, from the outside in.
+  encodings: List<Encoding>,
 
   // Where it is in all that was written to the destination, and the line it starts on, from 1.
   start: Size,
@@ -26,14 +30,15 @@ pub fn describe(
   stream: Stream,
 ) -> List<Finding> {
   var findings = List<Finding>(), line = 1, counted = 0
-  for sighting in sightings {
-    start = sighting.run.first
-    end = sighting.run.last + 1
+  for found in sightings {
+    start = found.first()
+    end = found.last() + 1
     line += stream.bytes[counted..start].count(byte => byte == '\n')
     counted = start
     findings.push(Finding {
-      marker: markers[sighting.marker].name,
+      marker: markers[found.marker].name,
       destination,
+      encodings: found.encodings,
       start,
       end,
       line,

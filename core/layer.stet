@@ -7,20 +7,26 @@
 
 import ./chars
 
+// Which of the bytes that start in one outer node this is.
+pub type Phase = u8 where it < 3
+
 pub data Node {
   byte: u8,
 
   // How far ahead the next node is, or 0 if the reading ends here.
   step: u32 = 0,
 
-  // Where the byte starts, which in the outermost layer is an offset in the output.
+  // Where the byte starts: a node of the layer outside this one, or else an offset in the output.
   source: Size,
+  phase: Phase = 0,
 }
 
 // Every reading ends at this node. It leads to itself, and its byte matches nothing.
 pub const dead_end = 0
 
 pub data Layer { nodes: List<Node> = [Node { byte: 0, source: 0 }] }
+
+pub fn Layer.is_empty(self) -> Bool { @nodes.size == 1 }
 
 pub fn Layer.byte(self, at: Int) -> u8 { @nodes[at].byte }
 

@@ -3,12 +3,7 @@
 import ./chars
 import ./layer { Layer }
 import ./marker { Marker }
-
-// A marker's characters from `from` up to `to`, which show at the nodes from `first` to `last`.
-pub data Run { from: Int, to: Int, first: Int, last: Int }
-
-// One leak of one marker, which is given by its index.
-pub data Sighting { marker: Int, run: Run }
+import ./sighting { Run, Sighting }
 
 pub fn scan(layer: Layer, markers: [Marker]) -> List<Sighting> {
   var sightings = List<Sighting>()

@@ -1,16 +1,44 @@
-// Searches all that was written to one destination.
+// Searches all that was written to one destination, through layers of encodings.
 
-import ./layer
+import ./decode { Sieve }
+import ./encoding { Encoding }
+import ./layer { Layer }
 import ./marker { Marker }
-import ./scan { Sighting }
+import ./scan
+import ./sighting { Sighting }
 
-// In the sightings that this returns, a run's `first` and `last` are offsets in `bytes`.
-pub fn find_leaks(markers: [Marker], bytes: [u8]) -> List<Sighting> {
+// In the sightings that this returns, the places are offsets in `bytes`, and are in order.
+pub fn find_leaks(markers: [Marker], bytes: [u8], depth: Size) -> List<Sighting> {
+  if markers.is_empty() { return [] }
+
   outermost = layer.of_output(bytes)
-  var sightings = scan.scan(outermost, markers)
-  for edit sighting in sightings {
-    sighting.run.first = outermost.nodes[sighting.run.first].source
-    sighting.run.last = outermost.nodes[sighting.run.last].source
+  var sightings = search_layer(outermost, markers, Sieve(markers), depth)
+  for edit found in sightings {
+    found.relocate(first => outermost.nodes[first].source, last => outermost.nodes[last].source)
+  }
+
+  sighting.one_for_each_leak(sightings)
+}
+
+// Finds what shows in a layer, or under up to `depth` more encodings, at this layer's nodes.
+fn search_layer(outer: Layer, markers: [Marker], sieve: Sieve, depth: Size) -> List<Sighting> {
+  var sightings = scan.scan(outer, markers)
+  if depth == 0 { return sightings }
+
+  for encoding in Encoding.all {
+    inner = decode.decode(outer, encoding, sieve)
+    if inner.is_empty() { continue }
+
+    var inside = search_layer(inner, markers, sieve, depth - 1)
+    for edit found in inside {
+      found.encodings.insert(0, encoding)
+      found.relocate(
+        first => inner.nodes[first].source,
+        last => decode.token_of(inner.nodes[last], outer, encoding).last,
+      )
+    }
+
+    sightings.append(inside)
   }
 
   sightings

@@ -1,10 +1,14 @@
 import canary { Finding, Markers, Output }
 
 // Searches a log that was written all at once.
-pub fn search_log(markers: Markers, log: [u8]) -> List<Finding> {
+pub fn search_log(
+  markers: Markers,
+  log: [u8],
+  depth: Size = canary.default_depth,
+) -> List<Finding> {
   var output = Output()
   output.write("log", log)
-  markers.search(output)
+  markers.search(output, depth)
 }
 
 pub fn only(findings: [Finding]) -> Finding {

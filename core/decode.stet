@@ -1,0 +1,80 @@
+// Takes one encoding off a layer, in every way that it can be read.
+
+import ./chars
+import ./encoding { Encoding, Token, read_token }
+import ./layer { Layer, Node, Phase }
+import ./marker { Marker }
+
+// What could be part of a leak. Most text decodes to noise, and this lets a layer leave that out.
+pub data Sieve {
+  is_useful: [Bool; 256],
+
+  // No leak is shorter than this, and encoding one never makes it shorter.
+  least_size: Int,
+}
+
+pub fn Sieve.new(markers: [Marker]) -> Sieve {
+  require not markers.is_empty()
+
+  var sieve = Sieve { is_useful: [false; 256], least_size: markers[0].value.size }
+  for byte in chars.syntax.bytes { sieve.is_useful[byte] = true }
+  for marker in markers {
+    for byte in marker.value.bytes { sieve.is_useful[byte] = true }
+    sieve.least_size = min(sieve.least_size, marker.value.size)
+  }
+
+  sieve
+}
+
+pub fn decode(outer: Layer, encoding: Encoding, sieve: Sieve) -> Layer {
+  // For each outer node, a bit for each phase at which a reading that's been kept arrives there.
+  var arrivals = List.filled(outer.nodes.size, u8(0)), inner = Layer {}
+  for at in 1..outer.nodes.size {
+    for phase in 0..encoding.phases {
+      is_reached = (arrivals[at] & (1 << phase)) != 0
+      if not is_reached and not is_long_enough(outer, encoding, at, phase, sieve) { continue }
+
+      token = read_useful(outer, encoding, at, phase, sieve) else continue
+      arrivals[token.next] |= 1 << token.next_phase
+      inner.nodes.push(Node { byte: token.byte, phase, source: at })
+    }
+  }
+
+  link(edit inner.nodes, outer, encoding)
+  inner
+}
+
+fn read_useful(outer: Layer, encoding: Encoding, at: Int, phase: Phase, sieve: Sieve) -> Token? {
+  token = try read_token(outer, encoding, at, phase)
+  if sieve.is_useful[token.byte] { token } else { none }
+}
+
+// Whether the reading from here goes on for long enough to hold a leak.
+fn is_long_enough(outer: Layer, encoding: Encoding, at: Int, phase: Phase, sieve: Sieve) -> Bool {
+  var place = (at, phase)
+  for _ in 0..sieve.least_size {
+    token = read_useful(outer, encoding, place.0, place.1, sieve) else return false
+    place = (token.next, token.next_phase)
+  }
+
+  true
+}
+
+// The nodes are in the order of their sources, so the one that follows each is a short way ahead.
+fn link(edit nodes: [Node], outer: Layer, encoding: Encoding) {
+  for at in 1..nodes.size {
+    token = token_of(nodes[at], outer, encoding)
+    for ahead in at + 1..nodes.size {
+      if nodes[ahead].source > token.next { break }
+      if nodes[ahead].source == token.next and nodes[ahead].phase == token.next_phase {
+        nodes[at].step = u32(ahead - at)
+        break
+      }
+    }
+  }
+}
+
+// Reads a decoded node's token again, which costs less than keeping one for every node.
+pub fn token_of(node: Node, outer: Layer, encoding: Encoding) -> Token {
+  read_token(outer, encoding, node.source, node.phase) else panic("the node was read from here")
+}

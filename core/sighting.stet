@@ -1,0 +1,46 @@
+// A leak as the search sees it. Its places are nodes of some layer, or in the end, offsets.
+
+import ./encoding { Encoding }
+
+// A marker's characters from `from` up to `to`, which show at the places from `first` to `last`.
+pub data Run { from: Int, to: Int, first: Int, last: Int }
+
+// The marker is given by its index, and the outermost encoding comes first.
+pub data Sighting { marker: Int, run: Run, encodings: List<Encoding> = [] }
+
+pub fn Sighting.first(self) -> Int { @run.first }
+pub fn Sighting.last(self) -> Int { @run.last }
+
+// Changes its places to those that they were decoded from.
+pub fn Sighting.relocate(edit self, start_of: fn(Int) -> Int, end_of: fn(Int) -> Int) {
+  @run.first = start_of(@run.first)
+  @run.last = end_of(@run.last)
+}
+
+// One leak can be seen in several layers. This keeps the best view of each, in order of place.
+pub fn one_for_each_leak(take sightings: List<Sighting>) -> List<Sighting> {
+  sightings.sort_by(found => (found.marker, found.first()))
+
+  var kept = List<Sighting>()
+  for found in take sightings { keep_best(edit kept, found) }
+  kept.sort_by(found => found.first())
+  kept
+}
+
+fn keep_best(edit kept: List<Sighting>, take found: Sighting) {
+  while kept.last() is some(previous) and is_same_leak(previous, found) {
+    if not is_better(found, previous) { return }
+    kept.pop()
+  }
+
+  kept.push(found)
+}
+
+// Two leaks in a row can share a character of base64, so a small overlap isn't enough.
+fn is_same_leak(a: Sighting, b: Sighting) -> Bool {
+  overlap = min(a.last(), b.last()) + 1 - max(a.first(), b.first())
+  shorter = min(a.last() - a.first(), b.last() - b.first()) + 1
+  a.marker == b.marker and overlap * 2 > shorter
+}
+
+fn is_better(a: Sighting, b: Sighting) -> Bool { a.encodings.size < b.encodings.size }
