@@ -10,7 +10,9 @@ pub const line_breaks = ascii_set("\r\n")
 pub const blanks = ascii_set(" \t\r\n")
 
 // Every character that an encoding, a separator or a wrapped line can be made of.
-pub const syntax = "ABCDEFGHIJKLMNOPQRSTUVWXYZabcdefghijklmnopqrstuvwxyz0123456789+/-_=:, \t\r\n"
+pub const syntax = ascii_set_where(byte => {
+  byte.is_letter() or byte.is_digit() or blanks.has(byte) or `+/-_=:,%\{}`.bytes.has(byte)
+})
 
 // If a marker could hold an X, "abcdXXXX" might seem to show five of its characters and not four.
 pub fn can_be_drawn(byte: u8) -> Bool { not mask_chars.has(byte) and not separators.has(byte) }

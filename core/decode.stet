@@ -1,7 +1,7 @@
 // Takes one encoding off a layer, in every way that it can be read.
 
 import ./chars
-import ./encoding { Encoding, Token, read_token }
+import ./encoding { Encoding, Token, escape_byte, phase_count, read_token }
 import ./layer { Layer, Node, Phase }
 import ./marker { Marker }
 
@@ -17,7 +17,7 @@ pub fn Sieve.new(markers: [Marker]) -> Sieve {
   require not markers.is_empty()
 
   var sieve = Sieve { is_useful: [false; 256], least_size: markers[0].value.size }
-  for byte in chars.syntax.bytes { sieve.is_useful[byte] = true }
+  for byte in 0..256 { sieve.is_useful[byte] = chars.syntax.has(u8(byte)) }
   for marker in markers {
     for byte in marker.value.bytes { sieve.is_useful[byte] = true }
     sieve.least_size = min(sieve.least_size, marker.value.size)
@@ -27,12 +27,34 @@ pub fn Sieve.new(markers: [Marker]) -> Sieve {
 }
 
 pub fn decode(outer: Layer, encoding: Encoding, sieve: Sieve) -> Layer {
+  escape = escape_byte(encoding) else return decode_from(outer, encoding, sieve, (at, phase) => {
+    is_long_enough(outer, encoding, at, phase, sieve)
+  })
+
+  // A reading that meets no escape is the same as the outer layer's, which has been searched.
+  if not outer.nodes.any(node => node.byte == escape) { return Layer {} }
+  var meets_escape = List.filled(outer.nodes.size, false)
+  for at in reverse 1..outer.nodes.size {
+    meets_escape[at] = meets_escape[outer.next(at)]
+      or (outer.byte(at) == escape and read_token(outer, encoding, at, 0)?.last != at)
+  }
+
+  decode_from(outer, encoding, sieve, (at, phase) => phase == 0 and meets_escape[at])
+}
+
+// Follows every reading that starts at a place that `is_start` accepts.
+fn decode_from(
+  outer: Layer,
+  encoding: Encoding,
+  sieve: Sieve,
+  is_start: fn(Int, Phase) -> Bool,
+) -> Layer {
   // For each outer node, a bit for each phase at which a reading that's been kept arrives there.
   var arrivals = List.filled(outer.nodes.size, u8(0)), inner = Layer {}
   for at in 1..outer.nodes.size {
-    for phase in 0..encoding.phases {
+    for phase in 0..phase_count(encoding) {
       is_reached = (arrivals[at] & (1 << phase)) != 0
-      if not is_reached and not is_long_enough(outer, encoding, at, phase, sieve) { continue }
+      if not is_reached and not is_start(at, phase) { continue }
 
       token = read_useful(outer, encoding, at, phase, sieve) else continue
       arrivals[token.next] |= 1 << token.next_phase
