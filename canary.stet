@@ -10,6 +10,7 @@ import ./core/search
 import ./core/values { Shape }
 
 pub type Policy = marker.Policy
+pub type PieceSize = marker.PieceSize
 pub type Problem = marker.Problem
 pub type Output = output.Output
 pub type Finding = finding.Finding

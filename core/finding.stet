@@ -13,6 +13,12 @@ pub data Finding {
   // What has to be decoded to read it, from the outside in.
   encodings: List<Encoding>,
 
+  // How many of the value's characters showed, how many it has, and the value with a * in place of
+  // each of the others.
+  shown: Int,
+  size: Size,
+  visible: Text,
+
   // Where it is in all that was written to the destination, and the line it starts on, from 1.
   start: Size,
   end: Size,
@@ -21,6 +27,8 @@ pub data Finding {
   // The same bytes, in the writes that they came in.
   writes: List<WriteRange>,
 }
+
+pub fn Finding.is_complete(self) -> Bool { @shown == @size }
 
 // The sightings have to be in order, so that the lines are only counted once.
 pub fn describe(
@@ -31,14 +39,18 @@ pub fn describe(
 ) -> List<Finding> {
   var findings = List<Finding>(), line = 1, counted = 0
   for found in sightings {
+    marker = markers[found.marker]
     start = found.first()
     end = found.last() + 1
     line += stream.bytes[counted..start].count(byte => byte == '\n')
     counted = start
     findings.push(Finding {
-      marker: markers[found.marker].name,
+      marker: marker.name,
       destination,
       encodings: found.encodings,
+      shown: found.shown(),
+      size: marker.value.size,
+      visible: visible_part(found, marker),
       start,
       end,
       line,
@@ -47,4 +59,13 @@ pub fn describe(
   }
 
   findings
+}
+
+fn visible_part(found: Sighting, marker: Marker) -> Text {
+  var text = ""
+  for index, byte in marker.value.bytes {
+    text.push_char(if found.run.from <= index < found.run.to { Char(byte) } else { '*' })
+  }
+
+  text
 }

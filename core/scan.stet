@@ -1,17 +1,35 @@
 // Finds the markers that show in one layer.
 
 import ./chars
+import ./judge
 import ./layer { Layer }
 import ./marker { Marker }
 import ./sighting { Run, Sighting }
 
-pub fn scan(layer: Layer, markers: [Marker]) -> List<Sighting> {
+// A character of a marker, at which a piece of it may begin.
+data Start { marker: Int, from: Int }
+
+// The markers, and for each byte, where it is in them.
+pub type Scanner { markers: [Marker], starts: List<List<Start>> }
+
+pub fn Scanner.new(markers: [Marker]) -> Scanner {
+  var starts = List.filled(256, List<Start>())
+  for index, marker in markers {
+    for from, byte in marker.value.bytes { starts[byte].push(Start { marker: index, from }) }
+  }
+
+  Scanner { markers, starts }
+}
+
+pub fn Scanner.scan(self, layer: Layer) -> List<Sighting> {
   var sightings = List<Sighting>()
   for at, node in layer.nodes {
-    for index, marker in markers {
-      if node.byte != marker.value[0] { continue }
-      run = read_run(layer, at, marker, 0)
-      if run.to == marker.value.size { sightings.push(Sighting { marker: index, run }) }
+    for start in @starts[node.byte] {
+      marker = @markers[start.marker]
+      run = read_run(layer, at, marker, start.from)
+      if judge.is_leak(run, marker, @markers) {
+        sighting.keep_best(edit sightings, Sighting { marker: start.marker, run })
+      }
     }
   }
 

@@ -4,7 +4,7 @@ import ./decode { Sieve }
 import ./encoding { Encoding }
 import ./layer { Layer }
 import ./marker { Marker }
-import ./scan
+import ./scan { Scanner }
 import ./sighting { Sighting }
 
 // In the sightings that this returns, the places are offsets in `bytes`, and are in order.
@@ -12,7 +12,7 @@ pub fn find_leaks(markers: [Marker], bytes: [u8], depth: Size) -> List<Sighting>
   if markers.is_empty() { return [] }
 
   outermost = layer.of_output(bytes)
-  var sightings = search_layer(outermost, markers, Sieve(markers), depth)
+  var sightings = search_layer(outermost, Scanner(markers), Sieve(markers), depth)
   for edit found in sightings {
     found.relocate(first => outermost.nodes[first].source, last => outermost.nodes[last].source)
   }
@@ -21,15 +21,15 @@ pub fn find_leaks(markers: [Marker], bytes: [u8], depth: Size) -> List<Sighting>
 }
 
 // Finds what shows in a layer, or under up to `depth` more encodings, at this layer's nodes.
-fn search_layer(outer: Layer, markers: [Marker], sieve: Sieve, depth: Size) -> List<Sighting> {
-  var sightings = scan.scan(outer, markers)
+fn search_layer(outer: Layer, scanner: Scanner, sieve: Sieve, depth: Size) -> List<Sighting> {
+  var sightings = scanner.scan(outer)
   if depth == 0 { return sightings }
 
   for encoding in Encoding.all {
     inner = decode.decode(outer, encoding, sieve)
     if inner.is_empty() { continue }
 
-    var inside = search_layer(inner, markers, sieve, depth - 1)
+    var inside = search_layer(inner, scanner, sieve, depth - 1)
     for edit found in inside {
       found.encodings.insert(0, encoding)
       found.relocate(

@@ -5,9 +5,12 @@ import ./encoding { Encoding }
 // A marker's characters from `from` up to `to`, which show at the places from `first` to `last`.
 pub data Run { from: Int, to: Int, first: Int, last: Int }
 
+pub fn Run.size(self) -> Int { @to - @from }
+
 // The marker is given by its index, and the outermost encoding comes first.
 pub data Sighting { marker: Int, run: Run, encodings: List<Encoding> = [] }
 
+pub fn Sighting.shown(self) -> Int { @run.size() }
 pub fn Sighting.first(self) -> Int { @run.first }
 pub fn Sighting.last(self) -> Int { @run.last }
 
@@ -27,7 +30,8 @@ pub fn one_for_each_leak(take sightings: List<Sighting>) -> List<Sighting> {
   kept
 }
 
-fn keep_best(edit kept: List<Sighting>, take found: Sighting) {
+// Adds a sighting, unless the last one is a better view of the same leak.
+pub fn keep_best(edit kept: List<Sighting>, take found: Sighting) {
   while kept.last() is some(previous) and is_same_leak(previous, found) {
     if not is_better(found, previous) { return }
     kept.pop()
@@ -43,4 +47,6 @@ fn is_same_leak(a: Sighting, b: Sighting) -> Bool {
   a.marker == b.marker and overlap * 2 > shorter
 }
 
-fn is_better(a: Sighting, b: Sighting) -> Bool { a.encodings.size < b.encodings.size }
+fn is_better(a: Sighting, b: Sighting) -> Bool {
+  (a.shown(), b.encodings.size) > (b.shown(), a.encodings.size)
+}

@@ -51,6 +51,7 @@ test "a stray escape just before a value doesn't swallow its start" {
   text =
     each(card[..15] + "%3" + card[15..], card[..15] + `\x3` + card[15..], `\x34\x3` + card[1..])
   finding = only(search_log(markers, before + text))
+  expect finding.is_complete()
   expect finding.start == before.size and finding.end == before.size + text.size
 }
 
@@ -67,5 +68,6 @@ test "a broken escape is ordinary text" {
   var markers = Markers("seed")
   escaped = markers.password("password").percent_encode()
   broken = each("%", "%G1", `\`, `\u{`, `\u{}`, `\u{1234567}`, `\777`, `\UFFFFFFFF`, `\ud83d`, `\é`)
-  expect only(search_log(markers, "{broken} {escaped}{broken}")).start == broken.size + 1
+  finding = only(search_log(markers, "{broken} {escaped}{broken}"))
+  expect finding.is_complete() and finding.start == broken.size + 1
 }

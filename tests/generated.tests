@@ -46,6 +46,8 @@ fn expect_found_whole(encodings: [Encoding], seed: u64) {
   for bytes in writes { output.write("log", bytes) }
 
   finding = only(markers.search(output, encodings.size))
+  expect finding.is_complete() and finding.visible == value
+
   text = carrier.bytes[finding.start..finding.end]
   expect decodings(text, finding.encodings).has(copy value.bytes)
   expect finding.writes.flat_map(it => copy writes[it.write][it.start..it.end]) == text

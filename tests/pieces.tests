@@ -1,0 +1,77 @@
+import canary { Markers, Policy }
+import codec
+import ./helpers { only, search_log }
+
+test "a piece is reported with how much showed" {
+  var markers = Markers("seed")
+  password = markers.password("password")
+  finding = only(search_log(markers, "got <{password[3..10]}>"))
+  expect (finding.shown, finding.size, finding.start, finding.end) == (7, 16, 5, 12)
+  expect finding.visible == "***{password[3..10]}******" and not finding.is_complete()
+}
+
+test "a piece counts from 6 characters of a password, or 9 digits, wherever it comes from" {
+  var markers = Markers("seed")
+  (value, least) = each((markers.password("password"), 6), (markers.card_number("card"), 9))
+  for from in 0..=16 - least {
+    for (size, count) in [(least - 1, 0), (least, 1)] {
+      piece = value[from..from + size]
+      for text in [copy piece, codec.hex(piece), codec.base64(piece)] {
+        expect search_log(markers, text).size == count
+      }
+    }
+  }
+}
+
+test "a policy sets how long a piece has to be" {
+  var markers = Markers("seed")
+  card = markers.card_number("card", Policy { report_from: 5 })
+  password = markers.password("password", Policy { report_from: 99 })
+  expect search_log(markers, "{card[2..6]};{password[1..]}").is_empty()
+  expect only(search_log(markers, codec.hex(card[2..7]))).shown == 5
+  expect only(search_log(markers, codec.hex(password))).is_complete()
+}
+
+test "an allowed fragment isn't flagged, however long it is, but the whole value is" {
+  var markers = Markers("seed")
+  token = markers.token("token", Policy { allow_first: 10, allow_last: 13 })
+  expect search_log(markers, "{token[..10]} {token[11..]} {codec.base64(token[11..])}").is_empty()
+  expect only(search_log(markers, token)).is_complete()
+}
+
+test "text that happens to continue an allowed fragment isn't flagged until it's beyond chance" {
+  var markers = Markers("seed")
+  card = markers.card_number("card", Policy { allow_first: 8 })
+  expect search_log(markers, card[..11]).is_empty()
+  expect only(search_log(markers, card[..12])).shown == 12
+}
+
+test "a token's prefix doesn't count toward a piece, and may always show" {
+  var markers = Markers("seed")
+  token = markers.token("token", prefix: "sk_test_")
+  expect search_log(markers, token[..13]).is_empty()
+  expect only(search_log(markers, token[..14])).shown == 14
+}
+
+test "a fragment that one marker allows isn't flagged as a piece of another" {
+  var markers = Markers("seed")
+  password = markers.password("password")
+  _ = markers.token("token", prefix: password[..8])
+  expect search_log(markers, password[..8]).is_empty()
+  expect only(search_log(markers, password)).is_complete()
+}
+
+test "a value that's cut by a line's prefix is found as two pieces" {
+  var markers = Markers("seed")
+  password = markers.password("password")
+  findings = search_log(markers, "[a] {password[..8]}\n[a] {password[8..]}\n")
+  expect findings.map(it => (it.line, it.shown)) == [(1, 8), (2, 8)]
+}
+
+test "the pieces between a value's escapes aren't findings of their own" {
+  var markers = Markers("seed")
+  card = markers.card_number("card")
+  text = "{card[..12]}%3{card[12..]}"
+  expect only(search_log(markers, text)).is_complete()
+  expect only(search_log(markers, text, 0)).shown == 12
+}
