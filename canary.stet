@@ -14,6 +14,7 @@ pub type PieceSize = marker.PieceSize
 pub type Problem = marker.Problem
 pub type Output = output.Output
 pub type Finding = finding.Finding
+pub type Piece = finding.Piece
 pub type Encoding = encoding.Encoding
 pub type WriteRange = output.WriteRange
 

@@ -3,6 +3,10 @@
 // What programs put in place of the characters that they hide.
 pub const mask_chars = ascii_set("*xX#.")
 
+// So are these. Each is three bytes of UTF-8, and they all begin with the same one.
+pub const ellipsis = "…"
+pub const bullets = "•●"
+
 // What programs put between the groups of a card number. A form turns a space into a plus.
 pub const separators = ascii_set(" -+")
 

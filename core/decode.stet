@@ -17,7 +17,11 @@ pub fn Sieve.new(markers: [Marker]) -> Sieve {
   require not markers.is_empty()
 
   var sieve = Sieve { is_useful: [false; 256], least_size: markers[0].least_leak_size() }
-  for byte in 0..256 { sieve.is_useful[byte] = chars.syntax.has(u8(byte)) }
+  for byte in 0..256 {
+    sieve.is_useful[byte] = chars.syntax.has(u8(byte)) or chars.mask_chars.has(u8(byte))
+  }
+
+  for byte in concat([chars.ellipsis, chars.bullets]) { sieve.is_useful[byte] = true }
   for marker in markers {
     for byte in marker.value.bytes { sieve.is_useful[byte] = true }
     sieve.least_size = min(sieve.least_size, marker.least_leak_size())

@@ -26,7 +26,13 @@ pub data Finding {
 
   // The same bytes, in the writes that they came in.
   writes: List<WriteRange>,
+
+  // The runs of characters that showed. There's more than one if a mask hid the value's middle.
+  pieces: List<Piece>,
 }
+
+// The value's characters from `from` up to `to`, which are in the bytes from `start` up to `end`.
+pub data Piece { from: Size, to: Size, start: Size, end: Size }
 
 pub fn Finding.is_complete(self) -> Bool { @shown == @size }
 
@@ -55,6 +61,12 @@ pub fn describe(
       end,
       line,
       writes: stream.writes_between(start, end),
+      pieces: found.runs.map(run => Piece {
+        from: run.from,
+        to: run.to,
+        start: run.first,
+        end: run.last + 1,
+      }),
     })
   }
 
@@ -64,7 +76,8 @@ pub fn describe(
 fn visible_part(found: Sighting, marker: Marker) -> Text {
   var text = ""
   for index, byte in marker.value.bytes {
-    text.push_char(if found.run.from <= index < found.run.to { Char(byte) } else { '*' })
+    is_shown = found.runs.any(run => run.from <= index < run.to)
+    text.push_char(if is_shown { Char(byte) } else { '*' })
   }
 
   text

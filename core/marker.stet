@@ -1,6 +1,7 @@
 // A planted value, and the part of it that mustn't show.
 
 import ./chars
+import ./mask
 import ./values { Shape }
 
 // How much of a marker may show.
@@ -10,8 +11,8 @@ pub data Policy {
   allow_first: Size = 0,
   allow_last: Size = 0,
 
-  // How long a piece has to be before it's reported. By default, it's long enough that the odds
-  // against chance are a billion to 1, which takes 6 characters of a password or 9 digits.
+  // How long a piece with no mask has to be before it's reported. By default, it's long enough that
+  // the odds against chance are a billion to 1, which takes 6 characters of a password or 9 digits.
   report_from: PieceSize? = none,
 }
 
@@ -40,7 +41,7 @@ Problem is Shown {
 // The odds against a run of unrelated characters matching a marker, at which it's told from chance.
 const distinctive_odds = 1_000_000_000
 
-// The same for a run that has only a few places to match in, such as next to an allowed fragment.
+// The same for a run that has only a few places to match in, such as next to a mask.
 const telling_odds = 10_000
 
 pub type Marker {
@@ -113,4 +114,6 @@ pub fn Marker.allowed_fragments(self) -> [[u8]; 2] {
 }
 
 // The fewest bytes that a leak can take up.
-pub fn Marker.least_leak_size(self) -> Int { min(@value.size, @distinctive_size) }
+pub fn Marker.least_leak_size(self) -> Int {
+  min(min(@value.size, @distinctive_size), @telling_size + mask.least_clear_size)
+}

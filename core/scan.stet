@@ -1,9 +1,10 @@
 // Finds the markers that show in one layer.
 
 import ./chars
-import ./judge
+import ./judge { Frame }
 import ./layer { Layer }
 import ./marker { Marker }
+import ./mask { Mask, read_mask }
 import ./sighting { Run, Sighting }
 
 // A character of a marker, at which a piece of it may begin.
@@ -25,15 +26,51 @@ pub fn Scanner.scan(self, layer: Layer) -> List<Sighting> {
   var sightings = List<Sighting>()
   for at, node in layer.nodes {
     for start in @starts[node.byte] {
-      marker = @markers[start.marker]
-      run = read_run(layer, at, marker, start.from)
-      if judge.is_leak(run, marker, @markers) {
-        sighting.keep_best(edit sightings, Sighting { marker: start.marker, run })
-      }
+      found = @follow(layer, at, start, start.from == 0) else continue
+      sighting.keep_best(edit sightings, found)
+    }
+
+    before = read_mask(layer, at, mask.least_clear_size) else continue
+    for start in @starts[layer.byte(before.next)] {
+      if not before.can_hide(start.from) { continue }
+      found = @follow(layer, before.next, start, true) else continue
+      sighting.keep_best(edit sightings, found)
     }
   }
 
   sightings
+}
+
+// Follows a marker through masks, and returns the most of it that makes a leak. Its start is closed
+// if the characters before it are accounted for, since there are none or a mask stands for them.
+fn Scanner.follow(
+  self,
+  layer: Layer,
+  first: Int,
+  start: Start,
+  is_start_closed: Bool,
+) -> Sighting? {
+  marker = @markers[start.marker]
+  var run = read_run(layer, first, marker, start.from)
+  if not is_start_closed and run.size() < marker.telling_size { return none }
+
+  var runs = List<Run>(), leaked = 0
+  loop {
+    runs.push(run)
+    after = mask_after(layer, run, marker)
+    ending = ending_of(run, after, marker)
+
+    // A character or two after a mask, with nothing to close them, are likely some other word's.
+    if ending is not :open or run.size() >= marker.telling_size {
+      frame = if is_start_closed { ending } else { :open }
+      if judge.is_leak(runs, frame, marker, @markers) { leaked = runs.size }
+    }
+
+    run = resume(layer, after else break, marker, run.to) else break
+  }
+
+  runs.truncate(leaked)
+  if leaked == 0 { none } else { Sighting { marker: start.marker, runs } }
 }
 
 // Follows a marker for as long as it shows, from a node that holds its character `from`.
@@ -48,4 +85,40 @@ fn read_run(layer: Layer, first: Int, marker: Marker, from: Int) -> Run {
   }
 
   Run { from, to, first, last }
+}
+
+// Only a mask of up to twice the value's size is crossed, so a long rule of stars is read quickly.
+fn mask_after(layer: Layer, run: Run, marker: Marker) -> Mask? {
+  if run.to == marker.value.size { return none }
+  read_mask(layer, mask.next_after(layer, run.last), 2 * marker.value.size)
+}
+
+fn ending_of(run: Run, after: Mask?, marker: Marker) -> Frame {
+  hidden = marker.value.size - run.to
+  match after {
+    some(found) if found.can_hide(hidden) => if found.is_dots { :trails_off } else { :closed }
+    else => if hidden == 0 { :closed } else { :open }
+  }
+}
+
+// The longest run after a mask. One that isn't just where the mask's size puts it has to end the
+// value or be long, since almost any character is somewhere in a marker.
+fn resume(layer: Layer, crossed: Mask, marker: Marker, hidden_from: Int) -> Run? {
+  var best: Run? = none
+  for from in hidden_from..marker.value.size {
+    if marker.value[from] != layer.byte(crossed.next) { continue }
+
+    run = read_run(layer, crossed.next, marker, from)
+    hidden = from - hidden_from
+    is_in_place = hidden == crossed.size
+    is_convincing = (hidden == 0 or crossed.can_hide(hidden))
+      and (run.to == marker.value.size or run.size() >= marker.telling_size)
+
+    to_beat = best?.size() else 0
+    if (is_in_place and run.size() >= to_beat) or (is_convincing and run.size() > to_beat) {
+      best = run
+    }
+  }
+
+  best
 }

@@ -7,17 +7,20 @@ pub data Run { from: Int, to: Int, first: Int, last: Int }
 
 pub fn Run.size(self) -> Int { @to - @from }
 
-// The marker is given by its index, and the outermost encoding comes first.
-pub data Sighting { marker: Int, run: Run, encodings: List<Encoding> = [] }
+// The marker is given by its index, and the outermost encoding comes first. There's at least one
+// run, and a mask between each two.
+pub data Sighting { marker: Int, runs: List<Run>, encodings: List<Encoding> = [] }
 
-pub fn Sighting.shown(self) -> Int { @run.size() }
-pub fn Sighting.first(self) -> Int { @run.first }
-pub fn Sighting.last(self) -> Int { @run.last }
+pub fn Sighting.shown(self) -> Int { @runs.sum(run => run.size()) }
+pub fn Sighting.first(self) -> Int { @runs[0].first }
+pub fn Sighting.last(self) -> Int { @runs[@runs.size - 1].last }
 
 // Changes its places to those that they were decoded from.
 pub fn Sighting.relocate(edit self, start_of: fn(Int) -> Int, end_of: fn(Int) -> Int) {
-  @run.first = start_of(@run.first)
-  @run.last = end_of(@run.last)
+  for edit run in @runs {
+    run.first = start_of(run.first)
+    run.last = end_of(run.last)
+  }
 }
 
 // One leak can be seen in several layers. This keeps the best view of each, in order of place.

@@ -1,0 +1,105 @@
+import canary { Markers, Piece, Policy }
+import codec
+import ./helpers { only, search_log }
+
+fn in_groups(text: Str) -> Text { [text[..4], text[4..8], text[8..12], text[12..]].join(" ") }
+
+test "both ends of a masked value are one finding" {
+  var markers = Markers("seed")
+  password = markers.password("password")
+  mask = each("************", "***", "xxxx", "XXX", "###", "...", "…", "•••", "●●●●", " *** ")
+  finding = only(search_log(markers, "pw={password[..2]}{mask}{password[14..]};"))
+  expect finding.shown == 4 and finding.visible == "{password[..2]}************{password[14..]}"
+  expect finding.pieces == [
+    Piece { from: 0, to: 2, start: 3, end: 5 },
+    Piece { from: 14, to: 16, start: 5 + mask.size, end: 7 + mask.size },
+  ]
+}
+
+test "the last four digits are a leak unless they're allowed" {
+  (policy, count) = each((Policy {}, 1), (Policy { allow_last: 4 }, 0))
+  var markers = Markers("seed")
+  card = markers.card_number("card", policy)
+  mask = each("************", "**** **** **** ", "XXXX-XXXX-XXXX-", "•••• ", "...")
+  expect search_log(markers, "card {mask}{card[12..]} was charged").size == count
+}
+
+test "one digit more than is allowed is a leak" {
+  var markers = Markers("seed")
+  card = markers.card_number("card", Policy { allow_first: 6, allow_last: 4 })
+  (first, last) = each((6, 4), (7, 4), (6, 5), (0, 5), (7, 0))
+  masked = card[..first] + "*".repeat(16 - first - last) + card[16 - last..]
+  findings = search_log(markers, each(masked, in_groups(masked)))
+  expect findings.map(it => it.visible) == if (first, last) == (6, 4) { [] } else { [masked] }
+}
+
+test "the first four digits are a leak when only the last four are allowed" {
+  var markers = Markers("seed")
+  card = markers.card_number("card", Policy { allow_last: 4 })
+  expect only(search_log(markers, "{card[..4]} **** **** {card[12..]}")).shown == 8
+}
+
+test "a middle that shows between masks is a leak" {
+  var markers = Markers("seed")
+  card = markers.card_number("card", Policy { allow_last: 4 })
+  expect only(search_log(markers, "**** {card[4..8]} **** ****")).visible
+    == "****{card[4..8]}********"
+}
+
+test "a value with every other character masked is a leak" {
+  var markers = Markers("seed")
+  password = markers.password("password")
+  kept = each(0, 1)
+  masked = List.filled_by(16, at => if at % 2 == kept { password[at] } else { '*' })
+  expect only(search_log(markers, masked)).visible.bytes == masked
+}
+
+test "a card number with dots between its groups shows completely" {
+  var markers = Markers("seed")
+  card = markers.card_number("card")
+  expect only(search_log(markers, in_groups(card).replace(" ", "."))).is_complete()
+}
+
+test "a number that trails off in dots needs one more digit than one before stars" {
+  var markers = Markers("seed")
+  card = markers.card_number("card")
+  expect search_log(markers, "Processing order {card[..4]}...").is_empty()
+  expect only(search_log(markers, "{card[..4]}***")).shown == 4
+  expect only(search_log(markers, "{card[..5]}...")).shown == 5
+}
+
+test "punctuation isn't a mask" {
+  var markers = Markers("seed")
+  card = markers.card_number("card")
+  text = each("{card[..5]}.", "1.{card[12..]}", "2x{card[12..]}", "{card[..5]}.xml")
+  expect search_log(markers, text).is_empty()
+}
+
+test "a word beside a mask isn't counted, though its nearest letter is in the value" {
+  var markers = Markers("seed")
+  password = markers.password("password")
+  expect only(search_log(markers, "{password[..6]}****{password[10..11]}~")).shown == 6
+  expect only(search_log(markers, "~{password[5..6]}****{password[10..]}")).shown == 6
+}
+
+test "a letter that happens to be the value's first doesn't make an allowed fragment a leak" {
+  var markers = Markers("seed")
+  password = markers.password("password", Policy { allow_last: 4 })
+  expect search_log(markers, "{password[..1]}****{password[12..]}").is_empty()
+}
+
+test "masks are read through encodings" {
+  var markers = Markers("seed")
+  password = markers.password("password")
+  masked = each("***", "…", "•••") + password[13..]
+  text = each(codec.base64(masked), codec.hex(masked), masked.percent_encode())
+  expect only(search_log(markers, text)).shown == 3
+  expect only(search_log(markers, each(`\u2026`, `\u2022\u2022\u2022`) + password[13..])).shown == 3
+}
+
+test "the ends of a very long mask are found apart" {
+  var markers = Markers("seed")
+  password = markers.password("password")
+  text = password[..4] + "*".repeat(100) + password[12..]
+  expect search_log(markers, text).map(it => (it.start, it.shown)) == [(0, 4), (104, 4)]
+}
