@@ -62,11 +62,17 @@ fn decode_from(
 
       token = read_useful(outer, encoding, at, phase, sieve) else continue
       arrivals[token.next] |= 1 << token.next_phase
-      inner.nodes.push(Node { byte: token.byte, phase, source: at })
+      inner.nodes.push(Node {
+        byte: token.byte,
+        phase,
+        source: at,
+        is_inside_escape: outer.nodes[at].is_inside_escape,
+      })
     }
   }
 
   link(edit inner.nodes, outer, encoding)
+  mark_escapes(edit inner)
   inner
 }
 
@@ -104,3 +110,20 @@ fn link(edit nodes: [Node], outer: Layer, encoding: Encoding) {
 pub fn token_of(node: Node, outer: Layer, encoding: Encoding) -> Token {
   read_token(outer, encoding, node.source, node.phase) else panic("the node was read from here")
 }
+
+// Marks the nodes that are inside an escape, as one who read from the left would see the escapes.
+pub fn mark_escapes(edit layer: Layer) {
+  for at in 1..layer.nodes.size {
+    encoding = escaped_by(layer.byte(at)) else continue
+    if layer.nodes[at].is_inside_escape { continue }
+
+    token = read_token(layer, encoding, at, 0) else continue
+    var part = at
+    while part != token.last {
+      part = layer.next(part)
+      layer.nodes[part].is_inside_escape = true
+    }
+  }
+}
+
+fn escaped_by(byte: u8) -> Encoding? { Encoding.all.first_where(it => escape_byte(it) == byte) }

@@ -19,6 +19,9 @@ pub data Node {
   // Where the byte starts: a node of the layer outside this one, or else an offset in the output.
   source: Size,
   phase: Phase = 0,
+
+  // Whether it's read from the middle of an escape, as the A of %2A is, here or in an outer layer.
+  is_inside_escape: Bool = false,
 }
 
 // Every reading ends at this node. It leads to itself, and its byte matches nothing.

@@ -26,11 +26,17 @@ pub fn Scanner.scan(self, layer: Layer) -> List<Sighting> {
   var sightings = List<Sighting>()
   for at, node in layer.nodes {
     for start in @starts[node.byte] {
-      found = @follow(layer, at, start, start.from == 0) else continue
+      // An escape's digits could pass for a character or two of a value. But a stray % can look
+      // like an escape, so a whole value is still read from here.
+      if node.is_inside_escape and start.from > 0 { continue }
+      is_closed = start.from == 0 and not node.is_inside_escape
+      found = @follow(layer, at, start, is_closed) else continue
       sighting.keep_best(edit sightings, found)
     }
 
     before = read_mask(layer, at, mask.least_clear_size) else continue
+    if node.is_inside_escape and before.size < mask.least_clear_size { continue }  // As in \x34.
+
     for start in @starts[layer.byte(before.next)] {
       if not before.can_hide(start.from) { continue }
       found = @follow(layer, before.next, start, true) else continue
@@ -104,20 +110,19 @@ fn ending_of(run: Run, after: Mask?, marker: Marker) -> Frame {
 // The longest run after a mask. One that isn't just where the mask's size puts it has to end the
 // value or be long, since almost any character is somewhere in a marker.
 fn resume(layer: Layer, crossed: Mask, marker: Marker, hidden_from: Int) -> Run? {
-  var best: Run? = none
+  var best: Run? = none, best_rank = (0, false, false)
   for from in hidden_from..marker.value.size {
     if marker.value[from] != layer.byte(crossed.next) { continue }
 
     run = read_run(layer, crossed.next, marker, from)
     hidden = from - hidden_from
     is_in_place = hidden == crossed.size
-    is_convincing = (hidden == 0 or crossed.can_hide(hidden))
-      and (run.to == marker.value.size or run.size() >= marker.telling_size)
+    is_last = run.to == marker.value.size
+    is_convincing =
+      (hidden == 0 or crossed.can_hide(hidden)) and (is_last or run.size() >= marker.telling_size)
 
-    to_beat = best?.size() else 0
-    if (is_in_place and run.size() >= to_beat) or (is_convincing and run.size() > to_beat) {
-      best = run
-    }
+    rank = (run.size(), is_last, is_in_place)
+    if (is_in_place or is_convincing) and rank > best_rank { (best, best_rank) = (run, rank) }
   }
 
   best

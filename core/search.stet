@@ -11,7 +11,8 @@ import ./sighting { Sighting }
 pub fn find_leaks(markers: [Marker], bytes: [u8], depth: Size) -> List<Sighting> {
   if markers.is_empty() { return [] }
 
-  outermost = layer.of_output(bytes)
+  var outermost = layer.of_output(bytes)
+  decode.mark_escapes(edit outermost)
   var sightings = search_layer(outermost, Scanner(markers), Sieve(markers), depth)
   for edit found in sightings {
     found.relocate(first => outermost.nodes[first].source, last => outermost.nodes[last].source)

@@ -36,7 +36,7 @@ pub fn one_for_each_leak(take sightings: List<Sighting>) -> List<Sighting> {
 // Adds a sighting, unless the last one is a better view of the same leak.
 pub fn keep_best(edit kept: List<Sighting>, take found: Sighting) {
   while kept.last() is some(previous) and is_same_leak(previous, found) {
-    if not is_better(found, previous) { return }
+    if rank(found) <= rank(previous) { return }
     kept.pop()
   }
 
@@ -50,6 +50,7 @@ fn is_same_leak(a: Sighting, b: Sighting) -> Bool {
   a.marker == b.marker and overlap * 2 > shorter
 }
 
-fn is_better(a: Sighting, b: Sighting) -> Bool {
-  (a.shown(), b.encodings.size) > (b.shown(), a.encodings.size)
+// The best view shows the most, and then is the simplest to explain.
+fn rank(found: Sighting) -> (Int, Int, Int) {
+  (found.shown(), -found.runs.size, -found.encodings.size)
 }

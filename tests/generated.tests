@@ -1,17 +1,17 @@
 // Runs values through every stack of encodings, with junk around each layer, and checks the
 // findings with plain decoders.
 
-import canary { Encoding, Finding, Markers, Output }
+import canary { Encoding, Finding, Markers, Output, Policy }
 import random { Rng }
 import ./helpers { only, search_log }
 import ./model { Carrier, decodings }
 
 // The values of a password, a card, and a token that's full of characters with other meanings.
-fn plant(edit markers: Markers, kind: Int) -> Text {
+fn plant(edit markers: Markers, kind: Int, policy: Policy = Policy {}) -> Text {
   match kind {
-    0 => markers.password("marker")
-    1 => markers.card_number("marker")
-    else => markers.token("marker", size: 12, prefix: "x-", alphabet: `%\"/=_{}u0123456789`)
+    0 => markers.password("marker", policy)
+    1 => markers.card_number("marker", policy)
+    else => markers.token("marker", policy, size: 12, prefix: "x-", alphabet: `%\"/=_{}u0123456789`)
   }
 }
 
@@ -74,4 +74,50 @@ test "a whole value is found in any surroundings and any writes" (stack: Stack, 
 // Here \/ gives a second reading, through another stack than the one that was used.
 test "a value that two stacks lead to is one finding" {
   expect_found_whole([:backslash, :percent, :backslash], 7)
+}
+
+type Count = Int where 0 <= it <= 6
+
+fn some_mask(hidden: Int, edit rng: Rng) -> Text {
+  symbol = ["*", "x", "X", "#", ".", "•"][rng.below(6)]
+  symbol.repeat(if rng.chance(0.5) { hidden } else { 3 + rng.below(8) })
+}
+
+test "allowed fragments aren't flagged, bare or masked, under any encodings" (
+  stack: Stack,
+  first: Count,
+  last: Count,
+  seed: u64,
+) {
+  var rng = random.new(seed), markers = Markers(seed.le_bytes())
+  value = plant(edit markers, rng.below(3), Policy { allow_first: first, allow_last: last })
+  (head, tail) = (value[..first], value[value.size - last..])
+  mask = some_mask(value.size - first - last, edit rng)
+  for text in [copy head, copy tail, head + mask, mask + tail, head + mask + tail, head + tail] {
+    if text.is_empty() { continue }
+    expect search_log(markers, hide(text, stack, edit rng).bytes, stack.size + 1).is_empty()
+  }
+}
+
+test "a masked value is found under any encodings, and each piece is where it's said to be" (
+  stack: Stack,
+  first: Count,
+  last: Count,
+  seed: u64,
+) {
+  var rng = random.new(seed), markers = Markers(seed.le_bytes())
+  value = plant(edit markers, rng.below(2))
+  (head, tail) = (value[..first + 1], value[value.size - max(last, 3)..])
+  masked = head + some_mask(value.size - head.size - tail.size, edit rng) + tail
+
+  // Junk right beside a piece could spell more of the value, and would rightly be counted.
+  carrier = hide(";{masked};", stack, edit rng)
+
+  finding = only(search_log(markers, carrier.bytes, stack.size))
+  expect finding.shown == head.size + tail.size
+  expect finding.pieces.map(piece => copy value[piece.from..piece.to]) == [copy head, copy tail]
+  for piece in finding.pieces {
+    text = carrier.bytes[piece.start..piece.end]
+    expect decodings(text, finding.encodings).has(copy value.bytes[piece.from..piece.to])
+  }
 }

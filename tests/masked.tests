@@ -103,3 +103,33 @@ test "the ends of a very long mask are found apart" {
   text = password[..4] + "*".repeat(100) + password[12..]
   expect search_log(markers, text).map(it => (it.start, it.shown)) == [(0, 4), (104, 4)]
 }
+
+test "the digits of an escaped mask aren't taken for the value's start" {
+  var markers = Markers("seed")
+  token = markers.token("token", prefix: each("A", "2A"))
+  finding = only(search_log(markers, "%2A".repeat(8) + token.last_bytes(4)))
+  expect (finding.shown, finding.start) == (4, 24)
+}
+
+test "the x of an escape isn't taken for a mask" {
+  var markers = Markers("seed")
+  token = markers.token("token", prefix: "434")
+  finding = only(search_log(markers, `\x34*****` + token.last_bytes(4)))
+  expect finding.pieces.map(it => (it.from, it.to)) == [(0, 1), (23, 27)]
+}
+
+test "a value's end is found after a mask, though its middle reads the same" {
+  var markers = Markers("seed")
+  token = markers.token("token", size: 30, alphabet: "01")
+  for size in 3..26 {
+    // At one of these sizes, the mask puts the last 4 characters at another place that they fit.
+    text = token[..12] + "*".repeat(size) + token[26..]
+    expect only(search_log(markers, text)).shown == 16
+  }
+}
+
+test "a prefix that looks like a mask doesn't move the start of a whole value" {
+  var markers = Markers("seed")
+  token = markers.token("token", prefix: "x-")
+  expect only(search_log(markers, "0x-{token}")).start == 3
+}

@@ -75,3 +75,10 @@ test "the pieces between a value's escapes aren't findings of their own" {
   expect only(search_log(markers, text)).is_complete()
   expect only(search_log(markers, text, 0)).shown == 12
 }
+
+test "the digits of an escape don't lengthen the piece after it" {
+  var markers = Markers("seed")
+  token = markers.token("token", prefix: "a3D")
+  finding = only(search_log(markers, "pw%3D{token[3..12]}"))
+  expect (finding.shown, finding.start) == (9, 5)
+}
