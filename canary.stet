@@ -14,6 +14,7 @@ pub type PieceSize = marker.PieceSize
 pub type Problem = marker.Problem
 pub type Output = output.Output
 pub type Finding = finding.Finding
+pub type Leaked = finding.Leaked
 pub type Piece = finding.Piece
 pub type Encoding = encoding.Encoding
 pub type WriteRange = output.WriteRange
@@ -78,4 +79,10 @@ pub fn Markers.search(self, written: Output, depth: Size = default_depth) -> Lis
   }
 
   findings
+}
+
+// Fails with all of the findings, if there are any.
+pub fn Markers.check(self, written: Output, depth: Size = default_depth) fails Leaked {
+  findings = @search(written, depth)
+  if not findings.is_empty() { fail Leaked { findings } }
 }

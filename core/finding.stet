@@ -36,6 +36,30 @@ pub data Piece { from: Size, to: Size, start: Size, end: Size }
 
 pub fn Finding.is_complete(self) -> Bool { @shown == @size }
 
+Finding is Shown {
+  fn text(self) -> Text {
+    amount = if @is_complete() { "all {@size}" } else { "{@shown} of {@size}" }
+    form = if @encodings.is_empty() {
+      "plain text"
+    } else {
+      @encodings.map(it => it.name).join(" > ")
+    }
+
+    "{@marker} reached {@destination}, line {@line}, bytes {@start}..{@end}, as {form}: "
+      + "{amount} characters ({@visible})"
+  }
+}
+
+// The failure of a check, which has at least one finding.
+pub data Leaked { findings: List<Finding> }
+
+Leaked is Shown {
+  fn text(self) -> Text {
+    lines = @findings.map(finding => "\n  {finding}")
+    "found {@findings.size.with_noun("leak", "leaks")}:{lines.join("")}"
+  }
+}
+
 // The sightings have to be in order, so that the lines are only counted once.
 pub fn describe(
   sightings: [Sighting],
