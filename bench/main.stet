@@ -1,0 +1,76 @@
+// Times a search of each kind of output, ordinary and hostile, and checks that it finds the one
+// leak at its end. The arguments are the size in kilobytes and the number of markers.
+
+import canary { Markers, Output }
+import codec
+import random { Rng }
+
+type Load =
+  | json_log
+  | text_log
+  | base64_blob
+  | hex_dump
+  | binary
+  | digits
+  | backslashes
+  | nested_percent
+  | stars
+  | blank_lines
+  | repeated_base64
+
+fn piece_of(load: Load, edit rng: Rng) -> List<u8> {
+  id = rng.below(1_000_000)
+  match load {
+    :json_log => concat([
+      `{"time":"2027-01-07T10:00:00.123Z","level":"info","url":"/items?q=green%20tea&id=`,
+      "{id}\",\"trace\":\"{codec.hex(rng.bytes(16))}\",",
+      `"message":"said \"hello\"\n  at handler (main.js:12)"}`,
+      "\n",
+    ])
+    :text_log =>
+      concat(["10:00:00.123 INFO GET /items/{id}/green%20tea from C:\\temp in 3 ms...\n"])
+    :base64_blob =>
+      concat([codec.base64("Row {id} of the report that was attached to this message"), "\n"])
+    :hex_dump => concat([codec.hex("row {id} of the table"), "\n"])
+    :binary => rng.bytes(100)
+    :digits => concat(["{id},"])
+    :backslashes => concat([`\`.repeat(100)])
+    :nested_percent => concat(["%252525{id}"])
+    :stars => concat(["*".repeat(100)])
+    :blank_lines => concat(["\n".repeat(100)])
+    :repeated_base64 => concat(["V".repeat(100)])
+  }
+}
+
+fn main() -> u8 {
+  numbers = Env.args().filter_map(arg => arg.to_int())
+  [kilobytes, count] = numbers else {
+    Log.line("usage: bench KILOBYTES MARKERS")
+    return 2
+  }
+
+  var markers = Markers("bench"), rng = random.new(1)
+  password = markers.password("leaked")
+  _ = markers.card_number("card")
+  for number in 2..count { _ = markers.token("token {number}") }
+
+  for load in Load.all {
+    var output = Output(), size = 0
+    while size < kilobytes * 1000 {
+      piece = piece_of(load, edit rng)
+      output.write("log", piece)
+      size += piece.size
+    }
+
+    output.write("log", codec.hex(codec.base64(password.percent_encode())))
+    start = Clock.monotonic()
+    findings = markers.search(output)
+    Console.print("{load.name.pad_end(16)} {Clock.monotonic() - start}")
+    if findings is not [found] or not found.is_complete() or found.start != size {
+      Log.line("expected just the planted leak, but got {findings}")
+      return 1
+    }
+  }
+
+  0
+}
