@@ -12,28 +12,26 @@ pub table phase_count(encoding: Encoding) -> u8 {
   :base64 or :backslash => 3
 }
 
-// The byte that begins an escape, in an encoding that leaves other bytes as they are.
-pub table escape_byte(encoding: Encoding) -> u8? {
-  :hex or :base64 => none
-  :percent        => '%'
-  :backslash      => '\\'
-}
-
 // A decoded byte, the last node that it was read from, and where the byte after it starts.
 pub data Token { byte: u8, last: Int, next: Int, next_phase: Phase = 0 }
 
-pub fn read_token(layer: Layer, encoding: Encoding, at: Int, phase: Phase) -> Token? {
+pub inline fn read_token(layer: Layer, encoding: Encoding, at: Int, phase: Phase) -> Token? {
   match encoding {
     :hex => read_hex(layer, at)
     :base64 => read_base64(layer, at, phase)
-    :percent => read_percent(layer, at) else literal(layer, at)
-    :backslash => read_backslash(layer, at, phase)
-      else if phase == 0 { literal(layer, at) } else { none }
+    :percent if layer.byte(at) == '%' => read_percent(layer, at) else literal(layer, at, phase)
+    :backslash if layer.byte(at) == '\\' =>
+      read_backslash(layer, at, phase) else literal(layer, at, phase)
+    :percent | :backslash => literal(layer, at, phase)
   }
 }
 
-fn literal(layer: Layer, at: Int) -> Token {
-  Token { byte: layer.byte(at), last: at, next: layer.next(at) }
+fn literal(layer: Layer, at: Int, phase: Phase) -> Token? {
+  if phase == 0 {
+    Token { byte: layer.byte(at), last: at, next: layer.next(at) }
+  } else {
+    none
+  }
 }
 
 // What dumps put between bytes, as in "61 62", "61:62" and "0x61, 0x62". A form's space is a plus.
@@ -52,23 +50,24 @@ fn read_hex(layer: Layer, at: Int) -> Token? {
   Token { byte: u8(high * 16 + low), last, next }
 }
 
-// The standard and the URL-safe alphabets don't conflict, so both are read at once.
-fn base64_digit(byte: u8) -> Int? {
-  match byte {
-    'A'..='Z' => Int(byte) - 'A'
-    'a'..='z' => Int(byte) - 'a' + 26
-    '0'..='9' => Int(byte) - '0' + 52
-    '+' | '-' => 62
-    '/' | '_' => 63
-    else => none
-  }
-}
+// Each byte's value as a digit. The standard and the URL-safe alphabets don't conflict, so both are
+// read at once.
+const base64_digits: List<u8?> = List.filled_by(256, byte => match u8(byte) {
+  'A'..='Z' => u8(byte - 'A')
+  'a'..='z' => u8(byte - 'a' + 26)
+  '0'..='9' => u8(byte - '0' + 52)
+  '+' | '-' => 62
+  '/' | '_' => 63
+  else => none
+})
+
+pub fn is_base64(byte: u8) -> Bool { base64_digits[byte] is not none or byte == '=' }
 
 // A byte is always in two characters. It starts at bit 0, 2 or 4 of the first, by its phase.
 fn read_base64(layer: Layer, at: Int, phase: Phase) -> Token? {
-  high = try base64_digit(layer.byte(at))
+  high = Int(try base64_digits[layer.byte(at)])
   last = layer.skip_wrap(layer.next(at))
-  low = try base64_digit(layer.byte(last))
+  low = Int(try base64_digits[layer.byte(last)])
   byte = u8(((high * 64 + low) >> (4 - 2 * phase)) % 256)
 
   var after = layer.skip_wrap(layer.next(last))
@@ -82,7 +81,6 @@ fn read_base64(layer: Layer, at: Int, phase: Phase) -> Token? {
 }
 
 fn read_percent(layer: Layer, at: Int) -> Token? {
-  if layer.byte(at) != '%' { return none }
   (code, last) = try read_digits(layer, at, 2, 16)
   Token { byte: u8(code), last, next: layer.next(last) }
 }
@@ -99,7 +97,6 @@ fn read_digits(layer: Layer, before: Int, count: Int, radix: Int) -> (Int, Int)?
 }
 
 fn read_backslash(layer: Layer, at: Int, phase: Phase) -> Token? {
-  if layer.byte(at) != '\\' { return none }
   if read_code_point(layer, layer.next(at)) is some((code, last)) {
     byte = try utf8_byte(code, phase)
     if utf8_byte(code, phase + 1) is none { return Token { byte, last, next: layer.next(last) } }

@@ -50,11 +50,15 @@ pub fn Layer.skip_wrap(self, at: Int) -> Int {
   if chars.line_breaks.has(@byte(at)) { @skip(at, chars.blanks) } else { at }
 }
 
-// The outermost layer, which has only one reading.
-pub fn of_output(bytes: [u8]) -> Layer {
+// The outermost layer of a part of the output, which has only one reading.
+pub fn of_output(bytes: [u8], start: Int, end: Int) -> Layer {
   var layer = Layer {}
-  for source, byte in bytes {
-    layer.nodes.push(Node { byte, step: if source + 1 < bytes.size { 1 } else { 0 }, source })
+  for source in start..end {
+    layer.nodes.push(Node {
+      byte: bytes[source],
+      step: if source + 1 < end { 1 } else { 0 },
+      source,
+    })
   }
 
   layer

@@ -12,6 +12,8 @@ pub data Mask { size: Int, is_dots: Bool, next: Int }
 // Whether this can be taken to stand for `hidden` characters.
 pub fn Mask.can_hide(self, hidden: Int) -> Bool { @size >= least_clear_size or @size == hidden }
 
+pub fn can_start(byte: u8) -> Bool { chars.mask_chars.has(byte) or byte == chars.ellipsis[0] }
+
 // Reads on through separators, as in "**** ****", but stops once it has `enough` characters.
 pub fn read_mask(layer: Layer, at: Int, enough: Int) -> Mask? {
   var mask = try read_symbol(layer, at)

@@ -11,14 +11,36 @@ import ./sighting { Sighting }
 pub fn find_leaks(markers: [Marker], bytes: [u8], depth: Size) -> List<Sighting> {
   if markers.is_empty() { return [] }
 
-  var outermost = layer.of_output(bytes)
-  decode.mark_escapes(edit outermost)
-  var sightings = search_layer(outermost, Scanner(markers), Sieve(markers), depth)
-  for edit found in sightings {
-    found.relocate(first => outermost.nodes[first].source, last => outermost.nodes[last].source)
+  scanner = Scanner(markers)
+  sieve = Sieve(markers)
+  var sightings = List<Sighting>(), start = 0
+  while start < bytes.size {
+    end = block_end(bytes, start, sieve)
+    var outermost = layer.of_output(bytes, start, end)
+    decode.mark_escapes(edit outermost)
+
+    var inside = search_layer(outermost, scanner, sieve, depth)
+    for edit found in inside {
+      found.relocate(first => outermost.nodes[first].source, last => outermost.nodes[last].source)
+    }
+
+    sightings.append(inside)
+    start = end
   }
 
   sighting.one_for_each_leak(sightings)
+}
+
+// A layer takes many times the memory of its text, so the output is searched a block at a time.
+const least_block_size = 8192
+
+// A block ends with a byte that no leak can hold, so none is cut in two.
+fn block_end(bytes: [u8], start: Int, sieve: Sieve) -> Int {
+  for at in start + least_block_size..bytes.size {
+    if not sieve.is_useful[bytes[at]] { return at + 1 }
+  }
+
+  bytes.size
 }
 
 // Finds what shows in a layer, or under up to `depth` more encodings, at this layer's nodes.

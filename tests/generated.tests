@@ -121,3 +121,14 @@ test "a masked value is found under any encodings, and each piece is where it's 
     expect decodings(text, finding.encodings).has(copy value.bytes[piece.from..piece.to])
   }
 }
+
+// The search cuts long output into blocks of a little over 8 KB.
+test "a value is found at every place around the end of a block" {
+  var rng = random.new(1), markers = Markers("seed")
+  value = plant(edit markers, 2)
+  carrier = hide(value, [each(Encoding.all)], edit rng)
+  for offset in 8192 - carrier.end..8195 by 3 {
+    log = concat([";".repeat(offset), carrier.bytes, ";".repeat(20), value])
+    expect search_log(markers, log, 1).map(it => it.shown) == [value.size, value.size]
+  }
+}
