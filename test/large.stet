@@ -1,5 +1,5 @@
 // Times a search of each kind of output, ordinary and hostile, and checks that it finds the one
-// leak at its end. The arguments are the size in kilobytes and the number of markers.
+// leak at its end. Two arguments can set the size in kilobytes and the number of markers.
 
 import canary { Markers, Output }
 import codec
@@ -43,10 +43,13 @@ fn piece_of(load: Load, edit rng: Rng) -> List<u8> {
 }
 
 fn main() -> u8 {
-  numbers = Env.args().filter_map(arg => arg.to_int())
-  [kilobytes, count] = numbers else {
-    Log.line("usage: bench KILOBYTES MARKERS")
-    return 2
+  (kilobytes, count) = match Env.args().map(arg => arg.to_int()) {
+    [] => (500, 3)
+    [some(size), some(markers)] => (size, markers)
+    else => {
+      Log.line("usage: large [KILOBYTES MARKERS]")
+      return 2
+    }
   }
 
   var markers = Markers("bench"), rng = random.new(1)
@@ -72,5 +75,18 @@ fn main() -> u8 {
     }
   }
 
-  0
+  if is_every_leak_found(markers, password, kilobytes * 1000 / 20) { 0 } else { 1 }
+}
+
+// Output that's all leaks, written a few bytes at a time, mustn't take quadratic time either.
+fn is_every_leak_found(markers: Markers, password: Str, count: Int) -> Bool {
+  var output = Output()
+  for _ in 0..count {
+    for chunk in "pw={password}\n".bytes.chunks(3) { output.write("log", chunk) }
+  }
+
+  start = Clock.monotonic()
+  findings = markers.search(output)
+  Console.print("{"all_leaks".pad_end(16)} {Clock.monotonic() - start}")
+  findings.map(it => (it.line, Int(it.start))) == List.filled_by(count, at => (at + 1, at * 20 + 3))
 }
