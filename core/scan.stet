@@ -78,7 +78,7 @@ fn Scanner.follow(
   loop {
     runs.push(run)
     after = mask_after(layer, run, marker)
-    ending = ending_of(run, after, marker)
+    ending = ending_of(start, run, after, marker)
 
     // A character or two after a mask, with nothing to close them, are likely some other word's.
     if ending is not :open or run.size() >= marker.telling_size {
@@ -113,12 +113,17 @@ fn mask_after(layer: Layer, run: Run, marker: Marker) -> Mask? {
   read_mask(layer, mask.next_after(layer, run.last), 2 * marker.value.size)
 }
 
-fn ending_of(run: Run, after: Mask?, marker: Marker) -> Frame {
+// The frame of some runs whose start is closed, given the last of them and the mask after it.
+fn ending_of(start: Start, run: Run, after: Mask?, marker: Marker) -> Frame {
   hidden = marker.value.size - run.to
-  match after {
-    some(found) if found.can_hide(hidden) => if found.is_dots { :trails_off } else { :closed }
-    else => if hidden == 0 { :closed } else { :open }
-  }
+  if hidden == 0 { return :closed }
+
+  closing = after else return :open
+  if not closing.can_hide(hidden) { return :open }
+
+  // The shortest mask fits by accident too often to fix a piece's place.
+  is_placed = start.from == 0 or (closing.size == hidden and hidden != mask.least_clear_size)
+  if not is_placed { :adrift } else if closing.is_dots { :trails_off } else { :closed }
 }
 
 // The longest run after a mask. One that isn't just where the mask's size puts it has to end the
