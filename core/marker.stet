@@ -109,8 +109,9 @@ pub fn Marker.new(name: Str, value: Str, shape: Shape, policy: Policy) -> Marker
 // Whether a separator may come before this character.
 pub fn Marker.starts_group(self, index: Int) -> Bool { @is_grouped and index % 4 == 0 }
 
-pub fn Marker.allowed_fragments(self) -> [[u8]; 2] {
-  [@value.bytes[..@secret_start], @value.bytes[@secret_end..]]
+// Whether some text is part of a fragment that this marker may show.
+pub fn Marker.allows(self, text: [u8]) -> Bool {
+  @value.bytes[..@secret_start].contains(text) or @value.bytes[@secret_end..].contains(text)
 }
 
 // The fewest bytes that a leak can take up.
