@@ -5,6 +5,10 @@ pub type Output { streams: Map<Text, Stream> }
 
 // The writes to one destination, joined, so that a search can't tell how they were cut.
 pub type Stream { pub readonly bytes: List<u8> = [], write_ends: List<Size> = [] }
+  claim every i in 0..@write_ends.size {
+    every j in 0..i { @write_ends[j] <= @write_ends[i] }
+  }
+  claim @bytes.size == (@write_ends.last() else 0)
 
 // The bytes from `start` up to `end` of one write. A destination's writes are numbered from 0.
 pub data WriteRange { write: Size, start: Size, end: Size }
@@ -13,6 +17,12 @@ pub fn Output.new() -> Output { Output { streams: Map() } }
 
 // Records one write, which may be text or any bytes.
 pub fn Output.write(edit self, destination: Str, bytes: [u8]) {
+  // Only the bytes and their order count, so it doesn't matter where one write ends.
+  claim @bytes(destination) == some(((old self).bytes(destination) else []) + bytes)
+  claim every other: Text {
+    other == destination or @bytes(other) == (old self).bytes(other)
+  }
+
   @streams.get_or_insert(destination, Stream {}).add(bytes)
 }
 
@@ -23,6 +33,8 @@ pub fn Output.bytes(self, destination: Str) -> [u8]? { (try @streams.get(destina
 pub fn streams_of(output: Output) -> read Map<Text, Stream> { output.streams }
 
 fn Stream.add(edit self, bytes: [u8]) {
+  claim @bytes == old @bytes + bytes and @write_ends == old @write_ends + [@bytes.size]
+
   @bytes.extend(bytes)
   @write_ends.push(@bytes.size)
 }
@@ -31,8 +43,24 @@ fn Stream.add(edit self, bytes: [u8]) {
 pub fn Stream.writes_between(self, start: Size, end: Size) -> List<WriteRange> {
   require start < end <= @bytes.size
 
+  // Each range is inside its write, and together they're just the bytes that were asked for.
+  claim every range in result { @holds(range) }
+  claim result.size > 0
+    and @start_of(result[0]) == start
+    and @end_of(result[result.size - 1]) == end
+  claim every i in 1..result.size { @end_of(result[i - 1]) == @start_of(result[i]) }
+
   var ranges = List<WriteRange>()
   for write in @write_ends.partition_point(write_end => write_end <= start)..@write_ends.size {
+    invariant every range in ranges { @holds(range) }
+    invariant every i in 1..ranges.size { @end_of(ranges[i - 1]) == @start_of(ranges[i]) }
+    invariant if ranges.is_empty() {
+      @offset_of(write) <= start
+    } else {
+      @start_of(ranges[0]) == start
+        and @end_of(ranges[ranges.size - 1]) == min(end, @offset_of(write))
+    }
+
     write_start = if write == 0 { 0 } else { @write_ends[write - 1] }
     if write_start >= end { break }
 
@@ -42,4 +70,16 @@ pub fn Stream.writes_between(self, start: Size, end: Size) -> List<WriteRange> {
   }
 
   ranges
+}
+
+// How many bytes came before a write.
+spec fn Stream.offset_of(self, write: Int) -> Int { @write_ends.get(write - 1) else 0 }
+
+spec fn Stream.start_of(self, range: WriteRange) -> Int { @offset_of(range.write) + range.start }
+spec fn Stream.end_of(self, range: WriteRange) -> Int { @offset_of(range.write) + range.end }
+
+spec fn Stream.holds(self, range: WriteRange) -> Bool {
+  range.write < @write_ends.size
+    and range.start < range.end
+    and @end_of(range) <= @write_ends[range.write]
 }

@@ -45,6 +45,8 @@ fn block_end(bytes: [u8], start: Int, sieve: Sieve) -> Int {
 
 // Finds what shows in a layer, or under up to `depth` more encodings, at this layer's nodes.
 fn search_layer(outer: Layer, scanner: Scanner, sieve: Sieve, depth: Size) -> List<Sighting> {
+  decreases depth
+
   var sightings = scanner.scan(outer)
   if depth == 0 { return sightings }
 
@@ -52,6 +54,7 @@ fn search_layer(outer: Layer, scanner: Scanner, sieve: Sieve, depth: Size) -> Li
     inner = decode.decode(outer, encoding, sieve)
     if inner.is_empty() { continue }
 
+    // allow(deep-input): It goes no deeper than the caller's own `depth`.
     var inside = search_layer(inner, scanner, sieve, depth - 1)
     for edit found in inside {
       found.encodings.insert(0, encoding)
