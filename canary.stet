@@ -29,6 +29,11 @@ pub const default_depth = 3
 
 // The fake secrets of one test.
 pub type Markers { random_bytes: List<u8>, planted: List<Marker> }
+  claim every i in 0..@planted.size {
+    every j in 0..i {
+      @planted[i].name != @planted[j].name and @planted[i].value != @planted[j].value
+    }
+  }
 
 // Takes any number of random bytes, such as `Random.bytes(16)`. The same bytes and the same name
 // always give the same value, so a fixed text makes a test repeatable.
@@ -59,6 +64,17 @@ pub fn Markers.token(
 }
 
 fn Markers.plant(edit self, name: Str, shape: Shape, policy: Policy) -> Text fails Problem {
+  claim if succeeds {
+    @planted.size == old @planted.size + 1
+      and @planted.last() is some(planted)
+      and planted.name == name
+      and planted.value == result
+      and planted.secret_start == max(shape.prefix.size, policy.allow_first)
+      and planted.secret_end == result.size - policy.allow_last
+  }
+
+  claim identical(@planted[..old @planted.size], old @planted[..])
+
   if @planted.any(other => other.name == name) { fail :name_taken(name) }
   marker.check_shape(shape)
 
@@ -72,6 +88,8 @@ fn Markers.plant(edit self, name: Str, shape: Shape, policy: Policy) -> Text fai
 // Finds each place where a marker reached a destination, under up to `depth` encodings. The
 // findings are in the order of the destinations' first writes, and then of their offsets.
 pub fn Markers.search(self, written: Output, depth: Size = default_depth) -> List<Finding> {
+  claim every found in result { finding.shows_secret(found, @planted) }
+
   var findings = List<Finding>()
   for destination, stream in output.streams_of(written) {
     sightings = search.find_leaks(@planted, stream.bytes, depth)
@@ -83,6 +101,8 @@ pub fn Markers.search(self, written: Output, depth: Size = default_depth) -> Lis
 
 // Fails with all of the findings, if there are any.
 pub fn Markers.check(self, written: Output, depth: Size = default_depth) fails Leaked {
+  claim fails == not @search(written, depth).is_empty()
+
   findings = @search(written, depth)
   if not findings.is_empty() { fail Leaked { findings } }
 }

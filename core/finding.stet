@@ -67,6 +67,10 @@ pub fn describe(
   destination: Str,
   stream: Stream,
 ) -> List<Finding> {
+  claim if sightings.all(found => found.shows_secret(markers)) {
+    result.all(it => shows_secret(it, markers))
+  }
+
   var findings = List<Finding>(), line = 1, counted = 0
   for found in sightings {
     marker = markers[found.marker]
@@ -95,6 +99,14 @@ pub fn describe(
   }
 
   findings
+}
+
+// Whether a finding shows a character that its marker's policy doesn't allow.
+pub spec fn shows_secret(found: Finding, markers: [Marker]) -> Bool {
+  any planted in markers {
+    planted.name == found.marker
+      and found.pieces.any(piece => planted.has_secret_in(piece.from, piece.to))
+  }
 }
 
 fn visible_part(found: Sighting, marker: Marker) -> Text {

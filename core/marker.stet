@@ -89,6 +89,14 @@ fn size_for_odds(alphabet_size: Int, odds: Int) -> PieceSize {
 }
 
 pub fn Marker.new(name: Str, value: Str, shape: Shape, policy: Policy) -> Marker fails Problem {
+  claim fails == (max(shape.prefix.size, policy.allow_first) + policy.allow_last >= value.size)
+  claim if succeeds {
+    result.name == name
+      and result.value == value
+      and result.secret_start == max(shape.prefix.size, policy.allow_first)
+      and result.secret_end == value.size - policy.allow_last
+  }
+
   secret_start = max(shape.prefix.size, policy.allow_first)
   secret_end = value.size - policy.allow_last
   if secret_start >= secret_end { fail :nothing_secret }
@@ -117,4 +125,9 @@ pub fn Marker.allows(self, text: [u8]) -> Bool {
 // The fewest bytes that a leak can take up.
 pub fn Marker.least_leak_size(self) -> Int {
   min(min(@value.size, @distinctive_size), @telling_size + mask.least_clear_size)
+}
+
+// Whether any of the characters from `from` up to `to` is one that mustn't show.
+pub spec fn Marker.has_secret_in(self, from: Int, to: Int) -> Bool {
+  from < to and from < @secret_end and to > @secret_start
 }

@@ -12,7 +12,7 @@ import ./sighting { Run, Sighting }
 data Start { marker: Int, from: Int, second: u8? }
 
 // The markers, and for each byte, where it is in them.
-pub type Scanner { markers: [Marker], starts: List<List<Start>> }
+pub type Scanner { pub readonly markers: [Marker], starts: List<List<Start>> }
 
 pub fn Scanner.new(markers: [Marker]) -> Scanner {
   var starts = List.filled(256, List<Start>())
@@ -27,6 +27,8 @@ pub fn Scanner.new(markers: [Marker]) -> Scanner {
 }
 
 pub fn Scanner.scan(self, layer: Layer) -> List<Sighting> {
+  claim every found in result { found.shows_secret(@markers) }
+
   var sightings = List<Sighting>()
   for at, node in layer.nodes {
     following = layer.byte(layer.next(at))
@@ -70,12 +72,17 @@ fn Scanner.follow(
   start: Start,
   is_start_closed: Bool,
 ) -> Sighting? {
+  claim if result is some(found) { found.shows_secret(@markers) }
+
   marker = @markers[start.marker]
   var run = read_run(layer, first, marker, start.from)
   if not is_start_closed and run.size() < marker.telling_size { return none }
 
   var runs = List<Run>(), leaked = 0
   loop {
+    invariant 0 <= leaked <= runs.size
+    invariant leaked == 0 or runs[..leaked].any(it => marker.has_secret_in(it.from, it.to))
+
     runs.push(run)
     after = mask_after(layer, run, marker)
     ending = ending_of(start, run, after, marker)

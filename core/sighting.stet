@@ -1,6 +1,7 @@
 // A leak as the search sees it. Its places are nodes of some layer, or in the end, offsets.
 
 import ./encoding { Encoding }
+import ./marker { Marker }
 
 // A marker's characters from `from` up to `to`, which show at the places from `first` to `last`.
 pub data Run { from: Int, to: Int, first: Int, last: Int }
@@ -15,6 +16,12 @@ pub fn Sighting.shown(self) -> Int { @runs.sum(run => run.size()) }
 pub fn Sighting.first(self) -> Int { @runs[0].first }
 pub fn Sighting.last(self) -> Int { @runs[@runs.size - 1].last }
 
+// Whether it shows a character that its marker's policy doesn't allow.
+pub spec fn Sighting.shows_secret(self, markers: [Marker]) -> Bool {
+  markers.get(@marker) is some(planted)
+    and @runs.any(run => planted.has_secret_in(run.from, run.to))
+}
+
 // Changes its places to those that they were decoded from.
 pub fn Sighting.relocate(edit self, start_of: fn(Int) -> Int, end_of: fn(Int) -> Int) {
   for edit run in @runs {
@@ -25,6 +32,8 @@ pub fn Sighting.relocate(edit self, start_of: fn(Int) -> Int, end_of: fn(Int) ->
 
 // One leak can be seen in several layers. This keeps the best view of each, in order of place.
 pub fn one_for_each_leak(take sightings: List<Sighting>) -> List<Sighting> {
+  claim every found in result { (old sightings).has(found) }
+
   sightings.sort_by(found => (found.marker, found.first()))
 
   var kept = List<Sighting>()
@@ -35,6 +44,8 @@ pub fn one_for_each_leak(take sightings: List<Sighting>) -> List<Sighting> {
 
 // Adds a sighting, unless the last one is a better view of the same leak.
 pub fn keep_best(edit kept: List<Sighting>, take found: Sighting) {
+  claim every it in kept { it == old found or (old kept).has(it) }
+
   while kept.last() is some(previous) and is_same_leak(previous, found) {
     if rank(found) <= rank(previous) { return }
     kept.pop()
