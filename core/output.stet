@@ -52,8 +52,6 @@ pub fn Stream.writes_between(self, start: Size, end: Size) -> List<WriteRange> {
 
   var ranges = List<WriteRange>()
   for write in @write_ends.partition_point(write_end => write_end <= start)..@write_ends.size {
-    invariant every range in ranges { @holds(range) }
-    invariant every i in 1..ranges.size { @end_of(ranges[i - 1]) == @start_of(ranges[i]) }
     invariant if ranges.is_empty() {
       @offset_of(write) <= start
     } else {

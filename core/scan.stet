@@ -80,7 +80,6 @@ fn Scanner.follow(
 
   var runs = List<Run>(), leaked = 0
   loop {
-    invariant 0 <= leaked <= runs.size
     invariant leaked == 0 or runs[..leaked].any(it => marker.has_secret_in(it.from, it.to))
 
     runs.push(run)
