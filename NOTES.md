@@ -2,10 +2,14 @@
 
 ## Open questions about the spec
 - **How small a piece is a leak?** The spec doesn't say, and any log holds any one or two characters
-  by chance. A piece is reported once chance is an unlikely reason for it, and a test can change
-  that length for each marker.
+  by chance. A piece is reported once chance is an unlikely reason for it (README.md has the sizes).
+  So a card's last four digits with no mask beside them, as in "ending in 1234", aren't reported
+  unless the policy's `report_from` is 4.
 - **Which wins when an allowed fragment stands beside text that happens to continue the marker?**
-  The promise not to flag it wins, until the extra characters are too many to be chance.
+  The promise not to flag it wins, until the extra characters are too many to be chance. So with the
+  last four allowed, `a****wxyz` isn't flagged, since that `a` could end any word.
+- **Can a fragment be allowed in one destination and not in another?** No, a policy belongs to its
+  marker. A test can filter the findings by destination.
 
 ## Rules that must always hold
 1. If my whole secret reached a destination, under any supported encodings up to the depth that I
@@ -13,5 +17,26 @@
 2. How the output was cut into writes never changes what's found.
 3. A fragment that I allowed is never flagged.
 4. Every finding points at exactly the bytes that hold the secret, in the output as I handed it in.
-5. A finding never says that more showed than did, and one leak is one finding.
+5. A finding counts only characters that can be read in the output, and one leak is one finding.
 6. The same random numbers give me the same values, and no two markers have the same value.
+
+## Other rules
+- Findings are in the order of each destination's first write, and then by offset.
+- If a leak can be read in several ways, the finding is the one that shows the most, then has the
+  fewest pieces, and then the fewest encodings. So a layer that changed nothing isn't listed.
+- A neighboring character that happens to be the value's next one is counted as shown.
+- In base64, a finding covers each character that holds any of the value's bits.
+- A finding runs from its first shown character to its last, and leaves out a mask at either end.
+- A mask has at least three characters, or exactly as many as it hides. `…` counts as three.
+- A masked value that ends in dots needs one more character to show, since "order 4111..." is common.
+- A piece from the middle, between two masks, needs two more, unless the second mask has just as
+  many characters as it hides, and not three. That passes over "*** 1024 ***".
+- Pieces are separate findings, each judged by itself, if they're parted by other text, such as
+  "[REDACTED]", or by a mask of more than twice the value's size.
+- A part that reads the same as what any marker of the set may show isn't flagged. A whole value is.
+- `allow_first` counts a token's prefix. The prefix counts in `shown`, but not toward the size that a
+  piece needs.
+- A `report_from` below the size for a masked value lowers that size too.
+- Values are visible ASCII, and `* x X # . - +` are never drawn, so they can't be taken for masks or
+  separators.
+- A `+` is never decoded to a space. It's accepted between hex bytes, card groups and masks.
