@@ -26,6 +26,7 @@
   fewest pieces, and then the fewest encodings. So a layer that changed nothing isn't listed.
 - A neighboring character that happens to be the value's next one is counted as shown.
 - In base64, a finding covers each character that holds any of the value's bits.
+- Chunks of base64 are only joined if each has just the padding that fills its last group.
 - A finding runs from its first shown character to its last, and leaves out a mask at either end.
 - A mask has at least three characters, or exactly as many as it hides. `…` counts as three.
 - A masked value that ends in dots needs one more character to show, since "order 4111..." is common.

@@ -1,7 +1,7 @@
 // Reads one byte of each encoding, from any starting place.
 
 import ./chars
-import ./layer { Layer, Phase }
+import ./layer { Layer, Phase, dead_end }
 
 pub type Encoding = hex | base64 | percent | backslash
 
@@ -75,8 +75,13 @@ fn read_base64(layer: Layer, at: Int, phase: Phase) -> Token? {
     return Token { byte, last, next: last, next_phase: phase + 1 }
   }
 
-  // A stream that encodes each of its chunks by itself goes on after the padding.
-  while layer.byte(after) == '=' { after = layer.skip_wrap(layer.next(after)) }
+  // A stream that encodes each of its chunks by itself goes on after the padding. If that doesn't
+  // just fill the group, this reading is out of step, and mustn't lend its noise to the next chunk.
+  for _ in phase..2 {
+    if layer.byte(after) != '=' { return Token { byte, last, next: dead_end } }
+    after = layer.skip_wrap(layer.next(after))
+  }
+
   Token { byte, last, next: after }
 }
 

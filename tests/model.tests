@@ -20,50 +20,88 @@ pub fn surround(carrier: Carrier, before: [u8], after: [u8]) -> Carrier {
   Carrier { bytes, start: carrier.start + before.size, end: carrier.end + before.size }
 }
 
-// Encodes all of the text, in a style that's chosen at random.
+// Encodes all of the text, in one of the forms that README.md lists, which is chosen at random.
 pub fn encode(carrier: Carrier, encoding: Encoding, edit rng: Rng) -> Carrier {
-  if encoding is :base64 {
-    text = if rng.chance(0.5) {
-      codec.base64(carrier.bytes)
-    } else {
-      codec.base64_url(carrier.bytes)
-    }
-
-    return Carrier {
-      bytes: text.bytes,
-      start: carrier.start * 8 / 6,
-      end: (carrier.end * 8 + 5) / 6,
-    }
+  match encoding {
+    :hex => to_hex(carrier, edit rng)
+    :base64 => to_base64(carrier, edit rng)
+    :percent | :backslash => to_escapes(carrier, encoding, edit rng)
   }
+}
 
+pub const hex_gaps: List<Text> = ["", " ", "\t", "\n", "\r\n", ":", "-", "+", ",", ", "]
+
+fn to_hex(carrier: Carrier, edit rng: Rng) -> Carrier {
+  gap = if rng.chance(0.2) { "" } else { hex_gaps[rng.below(hex_gaps.size)] }
+  prefix = ["", "", "0x", "0X"][rng.below(4)]
+  pairs = carrier.bytes.map(byte => hex_pair(byte, edit rng))
+  width = prefix.size + 2 + gap.size
+  Carrier {
+    bytes: pairs.map(pair => prefix + pair + gap).join("").bytes,
+    start: carrier.start * width + prefix.size,
+    end: carrier.end * width - gap.size,
+  }
+}
+
+fn hex_pair(byte: u8, edit rng: Rng) -> Text {
+  if rng.chance(0.5) { codec.hex([byte]) } else { codec.hex([byte]).upper_ascii() }
+}
+
+fn to_base64(carrier: Carrier, edit rng: Rng) -> Carrier {
+  // Without padding, nothing would say where a chunk ends.
+  options = codec.Base64Options { url: rng.chance(0.5), padded: rng.chance(0.5) }
+  is_chunked = options.padded and rng.chance(0.5)
+  chunk_size = if is_chunked { 1 + rng.below(7) } else { carrier.bytes.size }
+
+  chunks = carrier.bytes.chunks(chunk_size).map(chunk => codec.base64_with(chunk, options))
+  (first, last) = (carrier.start, carrier.end - 1)
+  Carrier {
+    bytes: chunks.join("").bytes,
+    start: first / chunk_size * chunks[0].size + first % chunk_size * 8 / 6,
+    end: last / chunk_size * chunks[0].size + last % chunk_size * 8 / 6 + 2,
+  }
+}
+
+fn to_escapes(carrier: Carrier, encoding: Encoding, edit rng: Rng) -> Carrier {
+  // An encoder has to escape its own escape character, and may escape any of the rest.
+  escape: u8 = if encoding is :percent { '%' } else { '\\' }
   share = [0.0, 0.3, 1.0][rng.below(3)]
-  gap = if encoding is :hex { ["", "", " ", ":"][rng.below(4)] } else { "" }
+  keeps_symbols = rng.chance(0.3)
+
   var encoded = Carrier { bytes: [], start: 0, end: 0 }
   for at, byte in carrier.bytes {
     if at == carrier.start { encoded.start = encoded.bytes.size }
-    encoded.bytes.extend(encode_byte(byte, encoding, rng.chance(share), edit rng))
+    is_symbol = not byte.is_letter() and not byte.is_digit()
+    if byte != escape and (keeps_symbols or not is_symbol) and not rng.chance(share) {
+      encoded.bytes.push(byte)
+    } else if encoding is :percent {
+      encoded.bytes.extend("%" + hex_pair(byte, edit rng))
+    } else {
+      encoded.bytes.extend(backslash_escape(byte, edit rng))
+    }
+
     if at + 1 == carrier.end { encoded.end = encoded.bytes.size }
-    encoded.bytes.extend(gap)
   }
 
   encoded
 }
 
-fn encode_byte(byte: u8, encoding: Encoding, is_forced: Bool, edit rng: Rng) -> Text {
-  hex = if rng.chance(0.5) { codec.hex([byte]) } else { codec.hex([byte]).upper_ascii() }
-  if encoding is :hex { return hex }
-  if encoding is :percent {
-    return if is_forced { "%{hex}" } else { [byte].percent_encode() }
+const punctuation = `!"#$%&'()*+,-./:;<=>?@[\]^_{|}~` + "`"
+const named_escapes: List<(u8, Text)> = [('\n', `\n`), ('\r', `\r`), ('\t', `\t`)]
+
+fn backslash_escape(byte: u8, edit rng: Rng) -> Text {
+  if rng.chance(0.7) {
+    if named_escapes.first_where(it => it.0 == byte) is some((_, name)) { return name }
+    if punctuation.bytes.has(byte) { return `\` + "{Char(byte)}" }
   }
 
-  if byte == '\n' { return `\n` }
-  if byte is '\\' | '"' and not is_forced { return `\` + "{Char(byte)}" }
-  if byte < 128 and not is_forced { return "{Char(byte)}" }
-  match rng.below(if byte < 128 { 4 } else { 2 }) {
+  hex = hex_pair(byte, edit rng)
+  match rng.below(if byte < 128 { 5 } else { 2 }) {
     0 => `\x` + hex
     1 => `\` + Int(byte).to_radix(8, 3)
     2 => `\u00` + hex
-    else => `\u{` + hex + "}"
+    3 => `\U000000` + hex
+    else => `\u{` + Int(byte).hex(1 + rng.below(6)) + "}"
   }
 }
 
@@ -81,11 +119,24 @@ pub fn decodings(text: [u8], encodings: [Encoding]) -> List<List<u8>> {
 }
 
 fn from_hex(text: [u8]) -> List<u8>? {
-  if text.trim_chars(ascii_set(" :")).size < text.size { return none }
-  codec.from_hex(text.filter(byte => byte is not ' ' | ':'))
+  gaps = ascii_set(" \t\r\n:-+,")
+  spaced = text.replace("0x", " ").replace("0X", " ")
+  if spaced.trim_chars(gaps).size < spaced.size { return none }
+  codec.from_hex(spaced.filter(byte => not gaps.has(byte)))
 }
 
 fn from_base64(text: [u8], skipped_bits: Int) -> List<u8>? {
+  if text.starts_with("=") or text.ends_with("=") { return none }
+
+  var bytes = List<u8>()
+  for index, chunk in text.split('=').filter(part => not part.is_empty()) {
+    bytes.append(try from_base64_chunk(chunk, if index == 0 { skipped_bits } else { 0 }))
+  }
+
+  bytes
+}
+
+fn from_base64_chunk(text: [u8], skipped_bits: Int) -> List<u8>? {
   alphabet = "ABCDEFGHIJKLMNOPQRSTUVWXYZabcdefghijklmnopqrstuvwxyz0123456789+/"
   var bits = ""
   for byte in text.replace("-", "+").replace("_", "/") {
@@ -108,22 +159,18 @@ fn from_backslash(text: [u8]) -> List<u8> {
   bytes
 }
 
-const punctuation = `!"#$%&'()*+,-./:;<=>?@[\]^_{|}~`
-
 fn read_escape(text: [u8]) -> (u8, Int)? {
-  if text.starts_with(`\n`) { return ('\n', 2) }
+  if named_escapes.first_where(it => text.starts_with(it.1)) is some((byte, _)) { return (byte, 2) }
   if text is ['\\', escaped, ..] and punctuation.bytes.has(escaped) { return (escaped, 2) }
-  for (prefix, count, radix, suffix) in [
-    (`\x`, 2, 16, ""),
-    (`\u00`, 2, 16, ""),
-    (`\u{`, 2, 16, "}"),
-    (`\`, 3, 8, ""),
-  ] {
+  if text.starts_with(`\u{`) {
+    end = try text.find('}')
+    return (try u8.of(try text[3..end].parse_digits(16)), end + 1)
+  }
+
+  for (prefix, count, radix) in [(`\x`, 2, 16), (`\u`, 4, 16), (`\U`, 8, 16), (`\`, 3, 8)] {
     rest = text.strip_prefix(prefix) else continue
     code = try (try rest.slice(0, count)).parse_digits(radix)
-    if rest[count..].starts_with(suffix) {
-      return (try u8.of(code), prefix.size + count + suffix.size)
-    }
+    return (try u8.of(code), prefix.size + count)
   }
 
   none
