@@ -19,10 +19,13 @@ pub data Node {
   // Where the byte starts: a node of the layer outside this one, or else an offset in the output.
   source: Size,
   phase: Phase = 0,
-
-  // Whether it's read from the middle of an escape, as the A of %2A is, here or in an outer layer.
-  is_inside_escape: Bool = false,
+  inside: Inside = :nothing,
 }
+
+// What a node is read from the middle of, as the A of %2A is. An outer escape is an outer layer's.
+pub type Inside = nothing | percent_escape | backslash_escape | outer_escape
+
+pub fn Node.is_inside_escape(self) -> Bool { @inside is not :nothing }
 
 // Every reading ends at this node. It leads to itself, and its byte matches nothing.
 pub const dead_end = 0

@@ -38,15 +38,15 @@ pub fn Scanner.scan(self, layer: Layer) -> List<Sighting> {
 
       // An escape's digits could pass for a character or two of a value. But a stray % can look
       // like an escape, so a whole value is still read from here.
-      if node.is_inside_escape and start.from > 0 { continue }
-      is_closed = start.from == 0 and not node.is_inside_escape
+      if node.is_inside_escape() and start.from > 0 { continue }
+      is_closed = start.from == 0 and not node.is_inside_escape()
       found = @follow(layer, at, start, is_closed) else continue
       sighting.keep_best(edit sightings, found)
     }
 
     if not mask.can_start(node.byte) { continue }
     before = read_mask(layer, at, mask.least_clear_size) else continue
-    if node.is_inside_escape and before.size < mask.least_clear_size { continue }  // As in \x34.
+    if node.is_inside_escape() and before.size < mask.least_clear_size { continue }  // As in \x34.
 
     for start in @starts[layer.byte(before.next)] {
       if not before.can_hide(start.from) { continue }
