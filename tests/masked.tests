@@ -33,6 +33,15 @@ test "one digit more than is allowed is a leak" {
   expect findings.map(it => it.visible) == if (first, last) == (6, 4) { [] } else { [masked] }
 }
 
+test "allowed fragments that spell a longer end of the value are only a leak beside a mask" {
+  var markers = Markers(u64(17185950693763414508).le_bytes())
+  policy = Policy { allow_first: 3, allow_last: 3 }
+  token = markers.token("marker", policy, size: 12, prefix: "x-", alphabet: `%\"/=_{}u0123456789`)
+  expect token.starts_with("x-7") and token.ends_with("73_6")
+  expect search_log(markers, "x-73_6").is_empty()
+  expect only(search_log(markers, "x*x-73_6")).shown == 4
+}
+
 test "the first four digits are a leak when only the last four are allowed" {
   var markers = Markers("seed")
   card = markers.card_number("card", Policy { allow_last: 4 })
