@@ -10,6 +10,9 @@
   last four allowed, `a****wxyz` isn't flagged, since that `a` could end any word.
 - **Can a fragment be allowed in one destination and not in another?** No, a policy belongs to its
   marker. A test can filter the findings by destination.
+- **Is a line break just after a backslash a wrapped escape, or a shell's continued line?** It can't
+  be told, and it's read as the second. So a value whose `\x41` was wrapped just there is found only
+  as the pieces on each side, if they're long enough.
 
 ## Rules that must always hold
 1. If my whole secret reached a destination, under any supported encodings up to the depth that I
@@ -34,6 +37,10 @@
   many characters as it hides, and not three. That passes over "*** 1024 ***".
 - Pieces are separate findings, each judged by itself, if they're parted by other text, such as
   "[REDACTED]", or by a mask of more than twice the value's size.
+- A piece doesn't start in the digits of an escape, though a whole value may. What follows a `%` at the
+  end of a line, as in "100%", only counts as such digits when percent escapes are decoded.
+- A line break in a mask, or between a mask and a piece, parts them.
+- A card number's groups may be parted by any run of blanks, `-` and `+`.
 - A part that reads the same as what any marker of the set may show isn't flagged. A whole value is.
 - `allow_first` counts a token's prefix. The prefix counts in `shown`, but not toward the size that a
   piece needs.

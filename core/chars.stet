@@ -13,6 +13,9 @@ pub const separators = ascii_set(" -+")
 pub const line_breaks = ascii_set("\r\n")
 pub const blanks = ascii_set(" \t\r\n")
 
+// A line can be wrapped anywhere among the separators.
+pub const group_gaps = ascii_set_where(byte => separators.has(byte) or blanks.has(byte))
+
 // Every character that an encoding, a separator or a wrapped line can be made of.
 pub const syntax = ascii_set_where(byte => {
   byte.is_letter() or byte.is_digit() or blanks.has(byte) or `+/-_=:,%\{}`.bytes.has(byte)

@@ -45,7 +45,7 @@ fn decode_base64(outer: Layer, sieve: Sieve) -> Layer {
   var run_ahead = List.filled(outer.nodes.size, u8(0))  // This only counts up to `least_run`.
   for at in reverse 1..outer.nodes.size {
     if is_base64(outer.byte(at)) {
-      run_ahead[at] = u8(min(Int(run_ahead[outer.skip_wrap(outer.next(at))]) + 1, least_run))
+      run_ahead[at] = u8(min(Int(run_ahead[outer.next_unwrapped(at)]) + 1, least_run))
     }
   }
 
@@ -100,6 +100,8 @@ inline fn decode_from(
 // Taking off one kind of escape can change where the other kind are, so those are marked afresh.
 table inherited(inside: Inside, encoding: Encoding) -> Inside {
   :nothing          | _          => :nothing
+  :unsure           | :percent   => :outer_escape
+  :unsure           | _          => :unsure
   :percent_escape   | :backslash => :nothing
   :backslash_escape | :percent   => :nothing
   _                 | _          => :outer_escape
@@ -161,7 +163,7 @@ pub fn mark_escapes(edit layer: Layer) {
     encoding: Encoding = if byte == '%' { :percent } else { :backslash }
     if inherited(layer.nodes[at].inside, encoding) is not :nothing { continue }
 
-    inside: Inside = if byte == '%' { :percent_escape } else { :backslash_escape }
+    inside = inside_of(encoding, chars.line_breaks.has(layer.byte(layer.next(at))))
     token = read_token(layer, encoding, at, 0) else continue
     var part = at
     while part != token.last {
@@ -169,4 +171,10 @@ pub fn mark_escapes(edit layer: Layer) {
       if not layer.nodes[part].is_inside_escape() { layer.nodes[part].inside = inside }
     }
   }
+}
+
+table inside_of(encoding: Encoding, ends_line: Bool) -> Inside {
+  :percent | true  => :unsure
+  :percent | false => :percent_escape
+  _        | _     => :backslash_escape
 }

@@ -39,12 +39,12 @@ const hex_gaps = ascii_set(" \t\r\n:,-+")
 
 fn read_hex(layer: Layer, at: Int) -> Token? {
   high = try layer.byte(at).to_digit(16)
-  last = layer.skip_wrap(layer.next(at))
+  last = layer.next_unwrapped(at)
   low = try layer.byte(last).to_digit(16)
 
   var next = layer.skip(layer.next(last), hex_gaps)
-  if layer.byte(next) == '0' and layer.byte(layer.next(next)) is 'x' | 'X' {
-    next = layer.next(layer.next(next))
+  if layer.byte(next) == '0' and layer.byte(layer.next_unwrapped(next)) is 'x' | 'X' {
+    next = layer.next_unwrapped(layer.next_unwrapped(next))
   }
 
   Token { byte: u8(high * 16 + low), last, next }
@@ -66,11 +66,11 @@ pub fn is_base64(byte: u8) -> Bool { base64_digits[byte] is not none or byte == 
 // A byte is always in two characters. It starts at bit 0, 2 or 4 of the first, by its phase.
 fn read_base64(layer: Layer, at: Int, phase: Phase) -> Token? {
   high = Int(try base64_digits[layer.byte(at)])
-  last = layer.skip_wrap(layer.next(at))
+  last = layer.next_unwrapped(at)
   low = Int(try base64_digits[layer.byte(last)])
   byte = u8(((high * 64 + low) >> (4 - 2 * phase)) % 256)
 
-  var after = layer.skip_wrap(layer.next(last))
+  var after = layer.next_unwrapped(last)
   if phase < 2 and layer.byte(after) != '=' {
     return Token { byte, last, next: last, next_phase: phase + 1 }
   }
@@ -79,7 +79,7 @@ fn read_base64(layer: Layer, at: Int, phase: Phase) -> Token? {
   // just fill the group, this reading is out of step, and mustn't lend its noise to the next chunk.
   for _ in phase..2 {
     if layer.byte(after) != '=' { return Token { byte, last, next: dead_end } }
-    after = layer.skip_wrap(layer.next(after))
+    after = layer.next_unwrapped(after)
   }
 
   Token { byte, last, next: after }
@@ -94,13 +94,14 @@ fn read_percent(layer: Layer, at: Int) -> Token? {
 fn read_digits(layer: Layer, before: Int, count: Int, radix: Int) -> (Int, Int)? {
   var value = 0, last = before
   for _ in 0..count {
-    last = layer.next(last)
+    last = layer.next_unwrapped(last)
     value = value * radix + try layer.byte(last).to_digit(radix)
   }
 
   (value, last)
 }
 
+// A line may be wrapped anywhere in an escape but just after the backslash, which would escape it.
 fn read_backslash(layer: Layer, at: Int, phase: Phase) -> Token? {
   if read_code_point(layer, layer.next(at)) is some((code, last)) {
     byte = try utf8_byte(code, phase)
@@ -133,11 +134,12 @@ fn read_code_point(layer: Layer, at: Int) -> (Int, Int)? {
   if layer.byte(at) == 'U' { return read_digits(layer, at, 8, 16) }
   if layer.byte(at) != 'u' { return none }
 
-  brace = layer.next(at)
+  brace = layer.next_unwrapped(at)
   if layer.byte(brace) != '{' { return read_digits(layer, at, 4, 16) }
   for count in 1..=6 {
     (code, last) = try read_digits(layer, brace, count, 16)
-    if layer.byte(layer.next(last)) == '}' { return (code, layer.next(last)) }
+    closing = layer.next_unwrapped(last)
+    if layer.byte(closing) == '}' { return (code, closing) }
   }
 
   none

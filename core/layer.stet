@@ -22,10 +22,15 @@ pub data Node {
   inside: Inside = :nothing,
 }
 
-// What a node is read from the middle of, as the A of %2A is. An outer escape is an outer layer's.
-pub type Inside = nothing | percent_escape | backslash_escape | outer_escape
+// What a node is read from the middle of, as the A of %2A is.
+pub type Inside =
+  | nothing
+  | percent_escape
+  | backslash_escape
+  | outer_escape  // The escape is in an outer layer.
+  | unsure  // It follows a % that ends a line, which may be a wrapped escape's, or that of 100%.
 
-pub fn Node.is_inside_escape(self) -> Bool { @inside is not :nothing }
+pub fn Node.is_inside_escape(self) -> Bool { @inside is not :nothing | :unsure }
 
 // Every reading ends at this node. It leads to itself, and its byte matches nothing.
 pub const dead_end = 0
@@ -48,9 +53,10 @@ pub fn Layer.skip(self, at: Int, set: AsciiSet) -> Int {
   node
 }
 
-// Passes over a line break, if there's one here, and the next line's indentation.
-pub fn Layer.skip_wrap(self, at: Int) -> Int {
-  if chars.line_breaks.has(@byte(at)) { @skip(at, chars.blanks) } else { at }
+// The node after this one, past a line break, if there's one, and the next line's indentation.
+pub fn Layer.next_unwrapped(self, at: Int) -> Int {
+  next = @next(at)
+  if chars.line_breaks.has(@byte(next)) { @skip(next, chars.blanks) } else { next }
 }
 
 // The outermost layer of a part of the output, which has only one reading.

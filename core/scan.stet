@@ -59,9 +59,7 @@ pub fn Scanner.scan(self, layer: Layer) -> List<Sighting> {
 }
 
 // Whether a marker could go on after this byte, though it's not the marker's next character.
-fn is_break(byte: u8) -> Bool {
-  chars.line_breaks.has(byte) or chars.separators.has(byte) or mask.can_start(byte)
-}
+fn is_break(byte: u8) -> Bool { chars.group_gaps.has(byte) or mask.can_start(byte) }
 
 // Follows a marker through masks, and returns the most of it that makes a leak. Its start is closed
 // if the characters before it are accounted for, since there are none or a mask stands for them.
@@ -103,8 +101,12 @@ fn Scanner.follow(
 fn read_run(layer: Layer, first: Int, marker: Marker, from: Int) -> Run {
   var last = first, to = from + 1
   while to < marker.value.size {
-    var at = layer.skip_wrap(layer.next(last))
-    if marker.starts_group(to) { at = layer.skip_wrap(layer.skip(at, chars.separators)) }
+    at = if marker.starts_group(to) {
+      layer.skip(layer.next(last), chars.group_gaps)
+    } else {
+      layer.next_unwrapped(last)
+    }
+
     if layer.byte(at) != marker.value[to] { break }
     last = at
     to += 1

@@ -20,6 +20,17 @@ test "hex is found with gaps between its bytes" {
   expect finding.encodings == [:hex] and finding.start == 0 and finding.end == dump.size
 }
 
+test "hex is found wherever a line break cuts it" {
+  var markers = Markers("seed")
+  pairs = markers.card_number("card").bytes.map(byte => codec.hex([byte]))
+  dump = pairs.join(each("", " ", ", 0x"))
+  for at in 1..dump.size {
+    wrapped = dump[..at] + "\n  " + dump[at..]
+    finding = only(search_log(markers, wrapped))
+    expect finding.is_complete() and finding.start == 0 and finding.end == wrapped.size
+  }
+}
+
 test "hex with gaps between its bytes is found inside another encoding" {
   var markers = Markers("seed")
   pairs = markers.card_number("card").bytes.map(byte => codec.hex([byte]))

@@ -4,8 +4,8 @@ import canary { Encoding }
 import codec
 import random { Rng }
 
-// Text, and the range of it that holds a value.
-pub data Carrier { bytes: List<u8>, start: Int, end: Int }
+// Text, the range of it that holds a value, and the bytes that mustn't begin a wrapped line.
+pub data Carrier { bytes: List<u8>, start: Int, end: Int, unbreakable: List<Int> = [] }
 
 // Bits of each encoding's syntax, which might put a reader out of step.
 const junk = `%|%4|%25|\|\\|\x|\x4|\u00|\u{|\0|0|0x|a|AB|abc|=|+|-| |"|é|*` + "|\n"
@@ -16,8 +16,33 @@ pub fn some_junk(edit rng: Rng) -> Text {
 }
 
 pub fn surround(carrier: Carrier, before: [u8], after: [u8]) -> Carrier {
-  bytes = concat([before, carrier.bytes, after])
-  Carrier { bytes, start: carrier.start + before.size, end: carrier.end + before.size }
+  Carrier {
+    bytes: concat([before, carrier.bytes, after]),
+    start: carrier.start + before.size,
+    end: carrier.end + before.size,
+    unbreakable: carrier.unbreakable.map(at => at + before.size),
+  }
+}
+
+// Breaks the text into lines of one width, whatever that cuts in two, as a terminal would.
+pub fn wrap(carrier: Carrier, edit rng: Rng) -> Carrier {
+  width = 1 + rng.below(if rng.chance(0.5) { 9 } else { 80 })
+  line_break = ["\n", "\r\n", "\n    ", "\n\t"][rng.below(4)]
+
+  var wrapped = Carrier { bytes: [], start: 0, end: 0 }
+  for at, byte in carrier.bytes {
+    if carrier.unbreakable.has(at) {
+      wrapped.unbreakable.push(wrapped.bytes.size)
+    } else if at % width == width - 1 {
+      wrapped.bytes.extend(line_break)
+    }
+
+    if at == carrier.start { wrapped.start = wrapped.bytes.size }
+    wrapped.bytes.push(byte)
+    if at + 1 == carrier.end { wrapped.end = wrapped.bytes.size }
+  }
+
+  wrapped
 }
 
 // Encodes all of the text, in one of the forms that README.md lists, which is chosen at random.
@@ -71,12 +96,16 @@ fn to_escapes(carrier: Carrier, encoding: Encoding, edit rng: Rng) -> Carrier {
   var encoded = Carrier { bytes: [], start: 0, end: 0 }
   for at, byte in carrier.bytes {
     if at == carrier.start { encoded.start = encoded.bytes.size }
+    if carrier.unbreakable.has(at) { encoded.unbreakable.push(encoded.bytes.size) }
+
     is_symbol = not byte.is_letter() and not byte.is_digit()
     if byte != escape and (keeps_symbols or not is_symbol) and not rng.chance(share) {
       encoded.bytes.push(byte)
     } else if encoding is :percent {
       encoded.bytes.extend("%" + hex_pair(byte, edit rng))
     } else {
+      // A line break just after a backslash is a shell's way to continue a line.
+      encoded.unbreakable.push(encoded.bytes.size + 1)
       encoded.bytes.extend(backslash_escape(byte, edit rng))
     }
 
@@ -86,14 +115,15 @@ fn to_escapes(carrier: Carrier, encoding: Encoding, edit rng: Rng) -> Carrier {
   encoded
 }
 
-const punctuation = `!"#$%&'()*+,-./:;<=>?@[\]^_{|}~` + "`"
+const self_escaping = `!"#$%&'()*+,-./:;<=>?@[\]^_{|}~` + "` \t\r\n"
 const named_escapes: List<(u8, Text)> = [('\n', `\n`), ('\r', `\r`), ('\t', `\t`)]
 
 fn backslash_escape(byte: u8, edit rng: Rng) -> Text {
-  if rng.chance(0.7) {
-    if named_escapes.first_where(it => it.0 == byte) is some((_, name)) { return name }
-    if punctuation.bytes.has(byte) { return `\` + "{Char(byte)}" }
+  if rng.chance(0.6) and named_escapes.first_where(it => it.0 == byte) is some((_, name)) {
+    return name
   }
+
+  if rng.chance(0.7) and self_escaping.bytes.has(byte) { return `\` + "{Char(byte)}" }
 
   hex = hex_pair(byte, edit rng)
   match rng.below(if byte < 128 { 5 } else { 2 }) {
@@ -107,15 +137,28 @@ fn backslash_escape(byte: u8, edit rng: Rng) -> Text {
 
 // Everything that the whole of some text can decode to, with no character left over at either end.
 pub fn decodings(text: [u8], encodings: [Encoding]) -> List<List<u8>> {
-  [outermost, ..] = encodings else return [copy text]
+  if text.trim().size < text.size { return [] }
+
+  [outermost, ..] = encodings else return [unwrap(text)]
   inside: List<List<u8>> = match outermost {
-    :hex => [from_hex(text)].filter_map(it => it)
-    :base64 => [0, 2, 4].filter_map(skipped => from_base64(text, skipped))
-    :percent => [text.percent_decode_lenient()]
-    :backslash => [from_backslash(text)]
+    :hex => [from_hex(unwrap(text))].filter_map(it => it)
+    :base64 => [0, 2, 4].filter_map(skipped => from_base64(unwrap(text), skipped))
+    :percent => [from_escapes(text, '%', from_percent)]
+    :backslash => [from_escapes(text, '\\', from_backslash)]
   }
 
   inside.flat_map(bytes => decodings(bytes, encodings[1..]))
+}
+
+// Takes out each line break, and the indentation after it.
+fn unwrap(text: [u8]) -> List<u8> {
+  var bytes = List<u8>(), is_in_wrap = false
+  for byte in text {
+    is_in_wrap = byte is '\r' | '\n' or (is_in_wrap and byte is ' ' | '\t')
+    if not is_in_wrap { bytes.push(byte) }
+  }
+
+  bytes
 }
 
 fn from_hex(text: [u8]) -> List<u8>? {
@@ -148,29 +191,41 @@ fn from_base64_chunk(text: [u8], skipped_bits: Int) -> List<u8>? {
   whole.map(chunk => u8(chunk.parse_digits(2) else panic("they're bits")))
 }
 
-fn from_backslash(text: [u8]) -> List<u8> {
+// `decode` is given longer and longer texts that begin with `escape`, until one is a whole escape.
+fn from_escapes(text: [u8], escape: u8, decode: fn([u8]) -> u8?) -> List<u8> {
   var bytes = List<u8>(), at = 0
   while at < text.size {
-    (byte, size) = read_escape(text[at..]) else (text[at], 1)
+    var byte = text[at], end = at + 1
+    if byte == escape {
+      for escape_end in at + 2..=text.size {
+        chars = text[at..escape_end]
+        byte = decode(if chars.size == 2 { copy chars } else { unwrap(chars) }) else continue
+        end = escape_end
+        break
+      }
+    }
+
     bytes.push(byte)
-    at += size
+    at = end
   }
 
   bytes
 }
 
-fn read_escape(text: [u8]) -> (u8, Int)? {
-  if named_escapes.first_where(it => text.starts_with(it.1)) is some((byte, _)) { return (byte, 2) }
-  if text is ['\\', escaped, ..] and punctuation.bytes.has(escaped) { return (escaped, 2) }
-  if text.starts_with(`\u{`) {
-    end = try text.find('}')
-    return (try u8.of(try text[3..end].parse_digits(16)), end + 1)
+fn from_percent(escape: [u8]) -> u8? {
+  if escape.size == 3 { u8.of(try escape[1..].parse_digits(16)) } else { none }
+}
+
+fn from_backslash(escape: [u8]) -> u8? {
+  if named_escapes.first_where(it => it.1.bytes == escape) is some((byte, _)) { return byte }
+  if escape is [_, escaped] and self_escaping.bytes.has(escaped) { return escaped }
+  if escape.strip_prefix(`\u{`)?.strip_suffix("}") is some(digits) {
+    return u8.of(try digits.parse_digits(16))
   }
 
   for (prefix, count, radix) in [(`\x`, 2, 16), (`\u`, 4, 16), (`\U`, 8, 16), (`\`, 3, 8)] {
-    rest = text.strip_prefix(prefix) else continue
-    code = try (try rest.slice(0, count)).parse_digits(radix)
-    return (try u8.of(code), prefix.size + count)
+    digits = escape.strip_prefix(prefix) else continue
+    return if digits.size == count { u8.of(try digits.parse_digits(radix)) } else { none }
   }
 
   none

@@ -33,6 +33,14 @@ test "a card number is found in groups of four" {
   expect finding.start == 1 and finding.end == 1 + grouped.size
 }
 
+test "a card number in groups is found wherever a line break cuts it" {
+  var markers = Markers("seed")
+  grouped = markers.card_number("card").bytes.chunks(4).list().join(" - ")
+  for at in 1..grouped.size {
+    expect only(search_log(markers, concat([grouped[..at], "\n\t", grouped[at..]]))).is_complete()
+  }
+}
+
 test "a value is found when a line was wrapped inside it" {
   var markers = Markers("seed")
   password = markers.password("password")
