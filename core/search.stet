@@ -8,7 +8,12 @@ import ./scan { Scanner }
 import ./sighting { Sighting }
 
 // In the sightings that this returns, the places are offsets in `bytes`, and are in order.
-pub fn find_leaks(markers: [Marker], bytes: [u8], depth: Size) -> List<Sighting> {
+pub fn find_leaks(
+  markers: [Marker],
+  bytes: [u8],
+  depth: Size,
+  least_block_size: Size = default_block_size,
+) -> List<Sighting> {
   claim every found in result { found.shows_secret(markers) }
 
   if markers.is_empty() { return [] }
@@ -19,7 +24,7 @@ pub fn find_leaks(markers: [Marker], bytes: [u8], depth: Size) -> List<Sighting>
   while start < bytes.size {
     invariant every found in sightings { found.shows_secret(markers) }
 
-    end = block_end(bytes, start, sieve)
+    end = block_end(bytes, start + least_block_size, sieve)
     var outermost = layer.of_output(bytes, start, end)
     decode.mark_escapes(edit outermost)
 
@@ -36,11 +41,11 @@ pub fn find_leaks(markers: [Marker], bytes: [u8], depth: Size) -> List<Sighting>
 }
 
 // A layer takes many times the memory of its text, so the output is searched a block at a time.
-const least_block_size = 8192
+const default_block_size = 8192
 
 // A block ends with a byte that no leak can hold, so none is cut in two.
-fn block_end(bytes: [u8], start: Int, sieve: Sieve) -> Int {
-  for at in start + least_block_size..bytes.size {
+fn block_end(bytes: [u8], earliest: Int, sieve: Sieve) -> Int {
+  for at in earliest..bytes.size {
     if not sieve.is_useful[bytes[at]] { return at + 1 }
   }
 

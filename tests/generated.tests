@@ -4,7 +4,7 @@
 import canary { Encoding, Finding, Markers, Output, Policy }
 import random { Rng }
 import ./helpers { only, search_log }
-import ./model { Carrier, decodings }
+import ./model { Stack, decodings, hide }
 
 // The values of a password, a card, and a token that's full of characters with other meanings.
 fn plant(edit markers: Markers, kind: Int, policy: Policy = Policy {}) -> Text {
@@ -13,21 +13,6 @@ fn plant(edit markers: Markers, kind: Int, policy: Policy = Policy {}) -> Text {
     1 => markers.card_number("marker", policy)
     else => markers.token("marker", policy, size: 12, prefix: "x-", alphabet: `%\"/=_{}u0123456789`)
   }
-}
-
-// The outermost encoding comes first.
-fn hide(text: Str, encodings: [Encoding], edit rng: Rng, unbreakable: [Int] = []) -> Carrier {
-  var carrier = Carrier { bytes: text.bytes, start: 0, end: text.size, unbreakable }
-  for encoding in reverse encodings {
-    carrier = model.encode(disturb(carrier, edit rng), encoding, edit rng)
-  }
-
-  disturb(carrier, edit rng)
-}
-
-fn disturb(carrier: Carrier, edit rng: Rng) -> Carrier {
-  surrounded = model.surround(carrier, model.some_junk(edit rng), model.some_junk(edit rng))
-  if rng.chance(0.3) { model.wrap(surrounded, edit rng) } else { surrounded }
 }
 
 fn in_random_writes(bytes: [u8], edit rng: Rng) -> List<List<u8>> {
@@ -76,8 +61,6 @@ test "a whole value is found under every stack of up to three encodings" {
     expect_found_whole(stack[..depth], u64(round * 64 + number))
   }
 }
-
-type Stack = List<Encoding> where it.size <= 4
 
 test "a whole value is found in any surroundings and any writes" (stack: Stack, seed: u64) {
   expect_found_whole(stack, seed)

@@ -7,15 +7,32 @@ import random { Rng }
 // Text, the range of it that holds a value, and the bytes that mustn't begin a wrapped line.
 pub data Carrier { bytes: List<u8>, start: Int, end: Int, unbreakable: List<Int> = [] }
 
+pub type Stack = List<Encoding> where it.size <= 4
+
+// Puts text through some encodings, the outermost of which comes first.
+pub fn hide(text: Str, encodings: [Encoding], edit rng: Rng, unbreakable: [Int] = []) -> Carrier {
+  var carrier = Carrier { bytes: text.bytes, start: 0, end: text.size, unbreakable }
+  for encoding in reverse encodings {
+    carrier = encode(disturb(carrier, edit rng), encoding, edit rng)
+  }
+
+  disturb(carrier, edit rng)
+}
+
+fn disturb(carrier: Carrier, edit rng: Rng) -> Carrier {
+  surrounded = surround(carrier, some_junk(edit rng), some_junk(edit rng))
+  if rng.chance(0.3) { wrap(surrounded, edit rng) } else { surrounded }
+}
+
 // Bits of each encoding's syntax, which might put a reader out of step.
 const junk = `%|%4|%25|\|\\|\x|\x4|\u00|\u{|\0|0|0x|a|AB|abc|=|+|-| |"|é|*` + "|\n"
 
-pub fn some_junk(edit rng: Rng) -> Text {
+fn some_junk(edit rng: Rng) -> Text {
   bits = junk.split('|').list()
   List.filled_by(rng.below(4), _ => bits[rng.below(bits.size)]).join("")
 }
 
-pub fn surround(carrier: Carrier, before: [u8], after: [u8]) -> Carrier {
+fn surround(carrier: Carrier, before: [u8], after: [u8]) -> Carrier {
   Carrier {
     bytes: concat([before, carrier.bytes, after]),
     start: carrier.start + before.size,
@@ -25,7 +42,7 @@ pub fn surround(carrier: Carrier, before: [u8], after: [u8]) -> Carrier {
 }
 
 // Breaks the text into lines of one width, whatever that cuts in two, as a terminal would.
-pub fn wrap(carrier: Carrier, edit rng: Rng) -> Carrier {
+fn wrap(carrier: Carrier, edit rng: Rng) -> Carrier {
   width = 1 + rng.below(if rng.chance(0.5) { 9 } else { 80 })
   line_break = ["\n", "\r\n", "\n    ", "\n\t"][rng.below(4)]
 
@@ -46,7 +63,7 @@ pub fn wrap(carrier: Carrier, edit rng: Rng) -> Carrier {
 }
 
 // Encodes all of the text, in one of the forms that README.md lists, which is chosen at random.
-pub fn encode(carrier: Carrier, encoding: Encoding, edit rng: Rng) -> Carrier {
+fn encode(carrier: Carrier, encoding: Encoding, edit rng: Rng) -> Carrier {
   match encoding {
     :hex => to_hex(carrier, edit rng)
     :base64 => to_base64(carrier, edit rng)
