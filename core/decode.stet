@@ -2,7 +2,7 @@
 
 import ./chars
 import ./encoding { Encoding, Token, is_base64, phase_count, read_token }
-import ./layer { Inside, Layer, Node, Phase }
+import ./layer { Inside, Layer, Node, Phase, no_nodes }
 import ./marker { Marker }
 
 // What could be part of a leak. Most text decodes to noise, and this lets a layer leave that out.
@@ -56,7 +56,7 @@ fn decode_base64(outer: Layer, sieve: Sieve) -> Layer {
 
 // A reading that meets no escape is the same as the outer layer's, which has been searched.
 inline fn decode_escapes(outer: Layer, encoding: Encoding, escape: u8, sieve: Sieve) -> Layer {
-  if not outer.nodes.any(node => node.byte == escape) { return Layer {} }
+  if not outer.nodes.any(node => node.byte == escape) { return Layer() }
 
   var meets_escape = List.filled(outer.nodes.size, false)
   for at in reverse 1..outer.nodes.size {
@@ -75,7 +75,7 @@ inline fn decode_from(
   is_start: fn(Int, Phase) -> Bool,
 ) -> Layer {
   // For each outer node, a bit for each phase at which a reading that's been kept arrives there.
-  var arrivals = List.filled(outer.nodes.size, u8(0)), inner = Layer {}
+  var arrivals = List.filled(outer.nodes.size, u8(0)), nodes = no_nodes()
   for at in 1..outer.nodes.size {
     for phase in 0..phase_count(encoding) {
       is_reached = (arrivals[at] & (1 << phase)) != 0
@@ -83,7 +83,7 @@ inline fn decode_from(
 
       token = read_useful(outer, encoding, at, phase, sieve) else continue
       arrivals[token.next] |= 1 << token.next_phase
-      inner.nodes.push(Node {
+      nodes.push(Node {
         byte: token.byte,
         phase,
         source: at,
@@ -92,7 +92,8 @@ inline fn decode_from(
     }
   }
 
-  link(edit inner.nodes, outer, encoding)
+  link(edit nodes, outer, encoding)
+  var inner = Layer(nodes)
   mark_escapes(edit inner)
   inner
 }
@@ -168,7 +169,7 @@ pub fn mark_escapes(edit layer: Layer) {
     var part = at
     while part != token.last {
       part = layer.next(part)
-      if not layer.nodes[part].is_inside_escape() { layer.nodes[part].inside = inside }
+      layer.mark(part, inside)
     }
   }
 }

@@ -5,6 +5,8 @@
 // one starting place, with a link to the node that's read after it. Readings that are out of step
 // run side by side, and join where they fall into step.
 
+part proofs/layer
+
 import ./chars
 
 // Which of the bytes that start in one outer node this is.
@@ -35,7 +37,24 @@ pub fn Node.is_inside_escape(self) -> Bool { @inside is not :nothing | :unsure }
 // Every reading ends at this node. It leads to itself, and its byte matches nothing.
 pub const dead_end = 0
 
-pub data Layer { nodes: List<Node> = [Node { byte: 0, source: 0 }] }
+pub type Layer { pub readonly nodes: List<Node> }
+  claim are_linked(@nodes)
+
+// The nodes of an empty layer, which has only the dead end.
+pub fn no_nodes() -> List<Node> { [Node { byte: 0, source: 0 }] }
+
+pub spec fn are_linked(nodes: [Node]) -> Bool {
+  nodes.size >= 1
+    and nodes[dead_end].byte == 0
+    and nodes[dead_end].step == 0
+    and every at, node in nodes { at + node.step < nodes.size }
+}
+
+pub fn Layer.new(take nodes: List<Node> = no_nodes()) -> Layer {
+  proved require are_linked(nodes)
+
+  Layer { nodes }
+}
 
 pub fn Layer.is_empty(self) -> Bool { @nodes.size == 1 }
 
@@ -48,27 +67,60 @@ pub fn Layer.next(self, at: Int) -> Int {
 
 // The first node from `at` on whose byte isn't in the set.
 pub fn Layer.skip(self, at: Int, set: AsciiSet) -> Int {
+  proved require not set.has(0)
+  claim result == @skipped(at, set)
+
   var node = at
-  while set.has(@byte(node)) { node = @next(node) }
+  while set.has(@byte(node)) {
+    invariant @skipped(node, set) == @skipped(at, set)
+    decreases if node == dead_end { 0 } else { @nodes.size - node }
+
+    node = @next(node)
+  }
+
   node
 }
 
 // The node after this one, past a line break, if there's one, and the next line's indentation.
 pub fn Layer.next_unwrapped(self, at: Int) -> Int {
+  claim result == @hop(at)
+
   next = @next(at)
   if chars.line_breaks.has(@byte(next)) { @skip(next, chars.blanks) } else { next }
 }
 
+// Says what a node is inside, unless it's already known to be inside an escape.
+pub fn Layer.mark(edit self, at: Int, inside: Inside) {
+  claim reads_the_same(@nodes, old @nodes)
+
+  if not @nodes[at].is_inside_escape() { @nodes[at].inside = inside }
+}
+
+// Whether only the marks differ.
+pub spec fn reads_the_same(nodes: [Node], others: [Node]) -> Bool {
+  nodes.size == others.size
+    and every at, node in nodes { node == Node { ..others[at], inside: node.inside } }
+}
+
 // The outermost layer of a part of the output, which has only one reading.
 pub fn of_output(bytes: [u8], start: Int, end: Int) -> Layer {
-  var layer = Layer {}
+  require 0 <= start <= end <= bytes.size
+  claim result.is_part_of(bytes, start, end)
+
+  var nodes = no_nodes()
   for source in start..end {
-    layer.nodes.push(Node {
-      byte: bytes[source],
-      step: if source + 1 < end { 1 } else { 0 },
-      source,
-    })
+    nodes.push(Node { byte: bytes[source], step: if source + 1 < end { 1 } else { 0 }, source })
   }
 
-  layer
+  Layer(nodes)
+}
+
+pub spec fn Layer.is_part_of(self, bytes: [u8], start: Int, end: Int) -> Bool {
+  0 <= start <= end <= bytes.size
+    and @nodes.size == 1 + end - start
+    and every at in 1..@nodes.size {
+      @nodes[at].source == start + at - 1
+        and @nodes[at].byte == bytes[start + at - 1]
+        and @nodes[at].step == if at + 1 < @nodes.size { 1 } else { 0 }
+    }
 }

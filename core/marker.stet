@@ -60,9 +60,13 @@ pub type Marker {
   pub readonly telling_size: PieceSize,
 
   // Whether it may be written in groups of four, as a card number is.
-  is_grouped: Bool,
+  pub readonly is_grouped: Bool,
 }
   claim @secret_start < @secret_end <= @value.size
+  claim @telling_size <= @value.size
+  claim every char in @value.bytes {
+    if @is_grouped { char is '0'..='9' } else { char is '!'..='~' }
+  }
 
 // Refuses a shape whose values couldn't be told from ordinary output.
 pub fn check_shape(shape: Shape) fails Problem {
@@ -89,6 +93,7 @@ fn size_for_odds(alphabet_size: Int, odds: Int) -> PieceSize {
 }
 
 pub fn Marker.new(name: Str, value: Str, shape: Shape, policy: Policy) -> Marker fails Problem {
+  require shape.fits(value)
   claim fails == (max(shape.prefix.size, policy.allow_first) + policy.allow_last >= value.size)
   claim if succeeds {
     result.name == name
@@ -102,6 +107,9 @@ pub fn Marker.new(name: Str, value: Str, shape: Shape, policy: Policy) -> Marker
   if secret_start >= secret_end { fail :nothing_secret }
 
   distinctive_size = policy.report_from else size_for_odds(shape.alphabet.size, distinctive_odds)
+  telling_size = min(distinctive_size, size_for_odds(shape.alphabet.size, telling_odds))
+  if telling_size > value.size { panic("`check_shape` refuses a value this short") }
+
   Marker {
     name,
     value,
@@ -109,7 +117,7 @@ pub fn Marker.new(name: Str, value: Str, shape: Shape, policy: Policy) -> Marker
     secret_end,
     prefix_size: shape.prefix.size,
     distinctive_size,
-    telling_size: min(distinctive_size, size_for_odds(shape.alphabet.size, telling_odds)),
+    telling_size,
     is_grouped: shape.kind is :card_number,
   }
 }

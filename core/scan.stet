@@ -1,8 +1,11 @@
 // Finds the markers that show in one layer.
 
+part proofs/scan
+
 import ./chars
+import ./forms
 import ./judge { Frame }
-import ./layer { Layer }
+import ./layer { Layer, dead_end, join, skips_to }
 import ./marker { Marker }
 import ./mask { Mask, read_mask }
 import ./sighting { Run, Sighting }
@@ -13,8 +16,18 @@ data Start { marker: Int, from: Int, second: u8? }
 
 // The markers, and for each byte, where it is in them.
 pub type Scanner { pub readonly markers: [Marker], starts: List<List<Start>> }
+  claim @starts.size == 256
+  claim every byte, starts in @starts {
+    every start in starts { start.is_at(byte, @markers) }
+  }
+
+spec fn Start.is_at(self, byte: Int, markers: [Marker]) -> Bool {
+  markers.get(@marker) is some(planted) and planted.value.get(@from) is some(char) and char == byte
+}
 
 pub fn Scanner.new(markers: [Marker]) -> Scanner {
+  claim identical(result.markers, markers)
+
   var starts = List.filled(256, List<Start>())
   for index, marker in markers {
     for from, byte in marker.value.bytes {
@@ -28,6 +41,7 @@ pub fn Scanner.new(markers: [Marker]) -> Scanner {
 
 pub fn Scanner.scan(self, layer: Layer) -> List<Sighting> {
   claim every found in result { found.shows_secret(@markers) }
+  claim every found in result { found.is_plain_in(layer, @markers) }
 
   var sightings = List<Sighting>()
   for at, node in layer.nodes {
@@ -70,7 +84,9 @@ fn Scanner.follow(
   start: Start,
   is_start_closed: Bool,
 ) -> Sighting? {
+  proved require 0 <= first < layer.nodes.size and start.is_at(layer.byte(first), @markers)
   claim if result is some(found) { found.shows_secret(@markers) }
+  claim if result is some(found) { found.is_plain_in(layer, @markers) }
 
   marker = @markers[start.marker]
   var run = read_run(layer, first, marker, start.from)
@@ -79,6 +95,8 @@ fn Scanner.follow(
   var runs = List<Run>(), leaked = 0
   loop {
     invariant leaked == 0 or runs[..leaked].any(it => marker.has_secret_in(it.from, it.to))
+    invariant leaked <= runs.size and sighting.are_in_order(runs + [run])
+    invariant run.is_plain_in(layer, marker) and every it in runs { it.is_plain_in(layer, marker) }
 
     runs.push(run)
     after = mask_after(layer, run, marker)
@@ -99,8 +117,16 @@ fn Scanner.follow(
 
 // Follows a marker for as long as it shows, from a node that holds its character `from`.
 fn read_run(layer: Layer, first: Int, marker: Marker, from: Int) -> Run {
+  proved require 0 <= first < layer.nodes.size and marker.value.get(from) == layer.byte(first)
+  claim result.from == from and result.first == first and result.is_plain_in(layer, marker)
+  claim (result.to, result.last) == run_end(layer, first, marker, from)
+
+  proof run_is_plain(layer, first, marker, from)
+
   var last = first, to = from + 1
   while to < marker.value.size {
+    invariant run_end(layer, last, marker, to - 1) == run_end(layer, first, marker, from)
+
     at = if marker.starts_group(to) {
       layer.skip(layer.next(last), chars.group_gaps)
     } else {
@@ -137,6 +163,8 @@ fn ending_of(start: Start, run: Run, after: Mask?, marker: Marker) -> Frame {
 // The longest run after a mask. One that isn't just where the mask's size puts it has to end the
 // value or be long, since almost any character is somewhere in a marker.
 fn resume(layer: Layer, crossed: Mask, marker: Marker, hidden_from: Int) -> Run? {
+  claim if result is some(run) { hidden_from <= run.from and run.is_plain_in(layer, marker) }
+
   var best: Run? = none, best_rank = (0, false, false)
   for from in hidden_from..marker.value.size {
     if marker.value[from] != layer.byte(crossed.next) { continue }

@@ -1,12 +1,24 @@
 // A leak as the search sees it. Its places are nodes of some layer, or in the end, offsets.
 
 import ./encoding { Encoding }
+import ./forms
+import ./layer { Layer }
 import ./marker { Marker }
 
 // A marker's characters from `from` up to `to`, which show at the places from `first` to `last`.
 pub data Run { from: Int, to: Int, first: Int, last: Int }
 
 pub fn Run.size(self) -> Int { @to - @from }
+
+// Whether a layer has the run's characters, as they are, at its places.
+pub spec fn Run.is_plain_in(self, layer: Layer, marker: Marker) -> Bool {
+  layer.leads(@first, @last) and forms.is_plain(layer.text(@first, @last), marker, @from, @to)
+}
+
+// Whether there's a run, and they come in the value's order, so no character is counted twice.
+pub spec fn are_in_order(runs: [Run]) -> Bool {
+  runs.size >= 1 and every index in 1..runs.size { runs[index - 1].to <= runs[index].from }
+}
 
 // The marker is given by its index, and the outermost encoding comes first. There's at least one
 // run, and a mask between each two.
@@ -20,6 +32,13 @@ pub fn Sighting.last(self) -> Int { @runs[@runs.size - 1].last }
 pub spec fn Sighting.shows_secret(self, markers: [Marker]) -> Bool {
   markers.get(@marker) is some(planted)
     and @runs.any(run => planted.has_secret_in(run.from, run.to))
+}
+
+pub spec fn Sighting.is_plain_in(self, layer: Layer, markers: [Marker]) -> Bool {
+  markers.get(@marker) is some(planted)
+    and @encodings.is_empty()
+    and are_in_order(@runs)
+    and every run in @runs { run.is_plain_in(layer, planted) }
 }
 
 // Changes its places to those that they were decoded from.

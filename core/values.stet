@@ -42,6 +42,15 @@ pub fn generator(random_bytes: [u8], name: Str) -> Rng {
   rng
 }
 
+// Whether a value has only characters that a search can tell from what's put between them.
+pub fn Shape.fits(self, value: Str) -> Bool {
+  value.bytes.all(byte => if @kind is :card_number {
+    byte.is_digit()
+  } else {
+    chars.is_visible(byte)
+  })
+}
+
 pub fn Shape.draw(self, edit rng: Rng) -> Text {
   drawn = match @kind {
     :password => draw_password(edit rng, @alphabet, @drawn_size)
