@@ -1,7 +1,10 @@
 // Reads one byte of each encoding, from any starting place.
 
+part proofs/encoding
+
 import ./chars
-import ./layer { Layer, Phase, dead_end }
+import ./forms
+import ./layer { Layer, Phase, dead_end, hops_are_unwrapped, hops_unwrap, join, skips_to }
 
 pub type Encoding = hex | base64 | percent | backslash
 
@@ -16,6 +19,10 @@ pub table phase_count(encoding: Encoding) -> u8 {
 pub data Token { byte: u8, last: Int, next: Int, next_phase: Phase = 0 }
 
 pub inline fn read_token(layer: Layer, encoding: Encoding, at: Int, phase: Phase) -> Token? {
+  require 0 <= at < layer.nodes.size
+  claim never panics
+  claim terminates
+
   match encoding {
     :hex => read_hex(layer, at)
     :base64 => read_base64(layer, at, phase)
@@ -86,14 +93,30 @@ fn read_base64(layer: Layer, at: Int, phase: Phase) -> Token? {
 }
 
 fn read_percent(layer: Layer, at: Int) -> Token? {
+  proved require 0 <= at < layer.nodes.size
+
   (code, last) = try read_digits(layer, at, 2, 16)
   Token { byte: u8(code), last, next: layer.next(last) }
 }
 
 // Reads the `count` digits after a node, and returns their value and the last one's node.
 fn read_digits(layer: Layer, before: Int, count: Int, radix: Int) -> (Int, Int)? {
+  proved require 0 <= before < layer.nodes.size and 0 <= count <= 8 and radix is 8 | 16
+
+  spec digits = layer.hopped(before, count)
+
+  claim (result is not none) == every digit in digits { digit_of(digit) < radix }
+  claim if result is some((value, last)) {
+    last == layer.hops(before, count)
+      and value == forms.number(digits, radix)
+      and 0 <= value < 1 << (4 * count)
+  }
+
   var value = 0, last = before
-  for _ in 0..count {
+  for done in 0..count {
+    invariant last == layer.hops(before, done) and 0 <= value < 1 << (4 * done)
+    invariant value == forms.number(layer.hopped(before, done), radix)
+
     last = layer.next_unwrapped(last)
     value = value * radix + try layer.byte(last).to_digit(radix)
   }
@@ -103,6 +126,8 @@ fn read_digits(layer: Layer, before: Int, count: Int, radix: Int) -> (Int, Int)?
 
 // A line may be wrapped anywhere in an escape but just after the backslash, which would escape it.
 fn read_backslash(layer: Layer, at: Int, phase: Phase) -> Token? {
+  proved require 0 <= at < layer.nodes.size
+
   if read_code_point(layer, layer.next(at)) is some((code, last)) {
     byte = try utf8_byte(code, phase)
     if utf8_byte(code, phase + 1) is none { return Token { byte, last, next: layer.next(last) } }
@@ -116,6 +141,8 @@ fn read_backslash(layer: Layer, at: Int, phase: Phase) -> Token? {
 
 // Reads \x41, \101, \n, \r or \t, or a backslash before punctuation, as in \\, \/ and a shell's \$.
 fn read_escaped_byte(layer: Layer, backslash: Int) -> (Int, Int)? {
+  proved require 0 <= backslash < layer.nodes.size
+
   at = layer.next(backslash)
   match layer.byte(at) {
     'x' => read_digits(layer, at, 2, 16)
@@ -131,14 +158,30 @@ fn read_escaped_byte(layer: Layer, backslash: Int) -> (Int, Int)? {
 
 // Reads u0041, u{41} or U00000041, from the letter.
 fn read_code_point(layer: Layer, at: Int) -> (Int, Int)? {
+  proved require 0 <= at < layer.nodes.size
+  claim if result is some((code, last)) {
+    code >= 0 and any size in 1..=8 {
+      is_code_point(layer, at, size, code) and last == layer.hops(at, size)
+    }
+  }
+
+  claim every size in 1..=8 {
+    every code in 0..128 {
+      if is_code_point(layer, at, size, code) { result == (code, layer.hops(at, size)) }
+    }
+  }
+
   if layer.byte(at) == 'U' { return read_digits(layer, at, 8, 16) }
   if layer.byte(at) != 'u' { return none }
 
   brace = layer.next_unwrapped(at)
   if layer.byte(brace) != '{' { return read_digits(layer, at, 4, 16) }
-  for count in 1..=6 {
+  for count in 1..7 {
+    invariant every size in 3..count + 2 { layer.byte(layer.hops(at, size)) != '}' }
+
     (code, last) = try read_digits(layer, brace, count, 16)
     closing = layer.next_unwrapped(last)
+    prove closing == layer.hops(at, count + 2)
     if layer.byte(closing) == '}' { return (code, closing) }
   }
 

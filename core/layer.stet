@@ -8,6 +8,7 @@
 part proofs/layer
 
 import ./chars
+import ./forms { is_blank, is_line_break, unwrapped, without_wraps }
 
 // Which of the bytes that start in one outer node this is.
 pub type Phase = u8 where it < 3

@@ -90,3 +90,103 @@ pub spec fn Layer.hop(self, at: Int) -> Int {
   next = @next(at)
   if chars.line_breaks.has(@byte(next)) { @skipped(next, chars.blanks) } else { next }
 }
+
+pub spec fn Layer.hops(self, at: Int, count: Int) -> Int {
+  claim if 0 <= at < @nodes.size { 0 <= result < @nodes.size }
+  claim if at == dead_end { result == dead_end }
+  claim if count > 0 { result == @hop(@hops(at, count - 1)) }
+  decreases count
+
+  if count <= 0 { at } else { @hops(@hop(at), count - 1) }
+}
+
+// The bytes that some hops land on.
+pub spec fn Layer.hopped(self, at: Int, count: Int) -> [u8] {
+  claim result.size == max(count, 0)
+  claim if 0 <= at < @nodes.size {
+    every index in 0..count { result[index] == @byte(@hops(at, index + 1)) }
+  }
+
+  decreases count
+
+  if count <= 0 { return [] }
+  @hopped(at, count - 1) + [if 0 <= at < @nodes.size { @byte(@hops(at, count)) } else { 0 }]
+}
+
+// Hopping through a reading gives its text without the wraps.
+pub proof fn hops_unwrap(layer: Layer, first: Int, last: Int) {
+  require layer.leads(first, last)
+
+  spec bare = unwrapped(layer.text(first, last))
+
+  claim if not bare.is_empty() {
+    layer.hops(first, bare.size - 1) == last
+      and bare == [layer.byte(first)] + layer.hopped(first, bare.size - 1)
+  }
+
+  if not bare.is_empty() { hops_skip_wraps(layer, first, last) }
+}
+
+pub proof fn hops_are_unwrapped(layer: Layer, first: Int, count: Int) {
+  require 0 <= first < layer.nodes.size, count >= 0, layer.hops(first, count) != dead_end
+  require not is_blank(layer.byte(first)), not is_blank(layer.byte(layer.hops(first, count)))
+
+  spec last = layer.hops(first, count)
+
+  claim layer.leads(first, last)
+  claim unwrapped(layer.text(first, last)) == [layer.byte(first)] + layer.hopped(first, count)
+
+  hops_lead(layer, first, count)
+  hops_skip_wraps(layer, first, last)
+  size = without_wraps(layer.text(first, last), false).size
+  hops_lead(layer, first, size - 1)
+}
+
+proof fn hops_lead(layer: Layer, first: Int, count: Int) {
+  require 0 <= first < layer.nodes.size, count >= 0, layer.hops(first, count) != dead_end
+
+  claim layer.leads(first, layer.hops(first, count))
+  claim every fewer in 0..count { layer.hops(first, fewer) < layer.hops(first, count) }
+  decreases count
+
+  if count > 0 {
+    hops_lead(layer, first, count - 1)
+    join(layer, first, layer.hops(first, count - 1), layer.hops(first, count))
+  }
+}
+
+proof fn hops_skip_wraps(layer: Layer, first: Int, last: Int) {
+  require layer.leads(first, last), not is_line_break(layer.byte(first))
+  require not is_blank(layer.byte(last))
+
+  spec bare = without_wraps(layer.text(first, last), false)
+
+  claim bare.size >= 1 and layer.hops(first, bare.size - 1) == last
+  claim every index in 0..bare.size { bare[index] == layer.byte(layer.hops(first, index)) }
+
+  decreases last - first
+
+  if first != last {
+    wrap_is_skipped(layer, layer.next(first), last)
+    prove layer.text(first, last)[1..] == layer.text(layer.next(first), last)
+    prove bare == [layer.byte(first)] + without_wraps(layer.text(layer.hop(first), last), false)
+    hops_skip_wraps(layer, layer.hop(first), last)
+  }
+}
+
+proof fn wrap_is_skipped(layer: Layer, first: Int, last: Int) {
+  require layer.leads(first, last), not is_blank(layer.byte(last))
+
+  spec after = layer.skipped(first, chars.blanks)
+
+  claim layer.leads(after, last)
+  claim without_wraps(layer.text(first, last), true)
+    == without_wraps(layer.text(after, last), false)
+
+  decreases last - first
+
+  if is_blank(layer.byte(first)) {
+    wrap_is_skipped(layer, layer.next(first), last)
+    prove layer.text(first, last)[1..] == layer.text(layer.next(first), last)
+  }
+}
