@@ -23,6 +23,13 @@ pub inline fn read_token(layer: Layer, encoding: Encoding, at: Int, phase: Phase
   claim never panics
   claim terminates
 
+  // A reading only moves forward.
+  claim if result is some(token) and at != dead_end and phase < phase_count(encoding) {
+    0 <= token.next < layer.nodes.size
+      and token.next_phase < phase_count(encoding)
+      and (token.next == dead_end or token.next * 3 + token.next_phase > at * 3 + phase)
+  }
+
   match encoding {
     :hex => read_hex(layer, at)
     :base64 => read_base64(layer, at, phase)

@@ -94,6 +94,7 @@ pub spec fn Layer.hop(self, at: Int) -> Int {
 pub spec fn Layer.hops(self, at: Int, count: Int) -> Int {
   claim if 0 <= at < @nodes.size { 0 <= result < @nodes.size }
   claim if at == dead_end { result == dead_end }
+  claim if count > 0 { result == dead_end or at < result }
   claim if count > 0 { result == @hop(@hops(at, count - 1)) }
   decreases count
 
