@@ -1,11 +1,55 @@
 // What it means for output to hold a marker, in the words of README.md. The claims on a search are
 // stated with this, so it shares no code with the search, and mustn't come to.
 
+part proofs/forms
+
 import ./encoding { Encoding }
 import ./marker { Marker }
 
-pub spec fn is_line_break(char: u8) -> Bool { char is '\r' | '\n' }
-pub spec fn is_blank(char: u8) -> Bool { char is ' ' | '\t' | '\r' | '\n' }
+// An encoder always escapes its own % or \, but a reader takes one that begins no escape as it is.
+pub type Rules = encoder | reader
+
+// Whether the whole text is a marker's characters from `from` up to `to`, under some encodings, the
+// outermost of which comes first.
+pub spec fn is_written(
+  text: [u8],
+  encodings: [Encoding],
+  marker: Marker,
+  from: Int,
+  to: Int,
+  rules: Rules,
+) -> Bool {
+  claim if encodings.is_empty() { result == is_plain(text, marker, from, to) } by {
+    prove encodings.is_empty() == false
+      or is_written_through(text, encodings, Peeled { texts: [] }.texts, marker, from, to, rules)
+        == is_plain(text, marker, from, to)
+  }
+
+  any peeled: Peeled {
+    is_written_through(text, encodings, peeled.texts, marker, from, to, rules)
+  }
+}
+
+// The text that's inside each of the encodings.
+pub spec data Peeled { texts: List<Decoded> }
+pub spec data Decoded { text: List<u8>, phase: Int }
+
+pub spec fn is_written_through(
+  text: [u8],
+  encodings: [Encoding],
+  inside: [Decoded],
+  marker: Marker,
+  from: Int,
+  to: Int,
+  rules: Rules,
+) -> Bool {
+  decreases encodings.size
+
+  outermost = encodings.first() else return is_plain(text, marker, from, to)
+  inside.first() is some(inner)
+    and encodes(text, outermost, inner.phase, inner.text, rules)
+    and is_written_through(inner.text, encodings[1..], inside[1..], marker, from, to, rules)
+}
 
 // Whether the text is just a marker's characters from `from` up to `to`.
 pub spec fn is_plain(text: [u8], marker: Marker, from: Int, to: Int) -> Bool {
@@ -31,8 +75,24 @@ pub spec fn can_come_before(gap: [u8], marker: Marker, index: Int) -> Bool {
   }
 }
 
-// An encoder always escapes its own % or \, but a reader takes one that begins no escape as it is.
-pub type Rules = encoder | reader
+// Whether the whole text is an encoding of `plain`, which may have been cut out of a longer one.
+pub spec fn encodes(text: [u8], encoding: Encoding, phase: Int, plain: [u8], rules: Rules) -> Bool {
+  decreases plain.size
+
+  byte = plain.first() else return false
+  if plain.size == 1 { return is_byte(text, encoding, phase, byte, rules) }
+
+  // The first byte ends at `last`, and the second begins at `next`.
+  any last in 0..text.size {
+    any next in last..text.size {
+      any next_phase in 0..3 {
+        is_byte(text[..last + 1], encoding, phase, byte, rules)
+          and is_joint(text[last..next + 1], encoding, phase, next_phase)
+          and encodes(text[next..], encoding, next_phase, plain[1..], rules)
+      }
+    }
+  }
+}
 
 // Whether some characters are one byte in an encoding. In base64, `phase` is the byte's place in
 // its group of three, and elsewhere it's 0.
@@ -145,3 +205,6 @@ pub spec fn without_wraps(text: [u8], is_in_wrap: Bool) -> [u8] {
     [first] + without_wraps(text[1..], false)
   }
 }
+
+pub spec fn is_line_break(char: u8) -> Bool { char is '\r' | '\n' }
+pub spec fn is_blank(char: u8) -> Bool { char is ' ' | '\t' | '\r' | '\n' }

@@ -41,7 +41,7 @@ pub fn Scanner.new(markers: [Marker]) -> Scanner {
 
 pub fn Scanner.scan(self, layer: Layer) -> List<Sighting> {
   claim every found in result { found.shows_secret(@markers) }
-  claim every found in result { found.is_plain_in(layer, @markers) }
+  claim every found in result { found.is_in(layer, @markers, 0) }
 
   var sightings = List<Sighting>()
   for at, node in layer.nodes {
@@ -86,7 +86,7 @@ fn Scanner.follow(
 ) -> Sighting? {
   proved require 0 <= first < layer.nodes.size and start.is_at(layer.byte(first), @markers)
   claim if result is some(found) { found.shows_secret(@markers) }
-  claim if result is some(found) { found.is_plain_in(layer, @markers) }
+  claim if result is some(found) { found.is_in(layer, @markers, 0) }
 
   marker = @markers[start.marker]
   var run = read_run(layer, first, marker, start.from)

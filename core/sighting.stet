@@ -10,9 +10,19 @@ pub data Run { from: Int, to: Int, first: Int, last: Int }
 
 pub fn Run.size(self) -> Int { @to - @from }
 
-// Whether a layer has the run's characters, as they are, at its places.
+// Whether a layer has the run's characters at its places, under some encodings.
+pub spec fn Run.is_in(self, layer: Layer, encodings: [Encoding], marker: Marker) -> Bool {
+  layer.leads(@first, @last)
+    and forms.is_written(layer.text(@first, @last), encodings, marker, @from, @to, :reader)
+}
+
 pub spec fn Run.is_plain_in(self, layer: Layer, marker: Marker) -> Bool {
   layer.leads(@first, @last) and forms.is_plain(layer.text(@first, @last), marker, @from, @to)
+}
+
+pub spec fn Run.is_in_output(self, bytes: [u8], encodings: [Encoding], marker: Marker) -> Bool {
+  0 <= @first <= @last < bytes.size
+    and forms.is_written(bytes[@first..@last + 1], encodings, marker, @from, @to, :reader)
 }
 
 // Whether there's a run, and they come in the value's order, so no character is counted twice.
@@ -34,11 +44,25 @@ pub spec fn Sighting.shows_secret(self, markers: [Marker]) -> Bool {
     and @runs.any(run => planted.has_secret_in(run.from, run.to))
 }
 
-pub spec fn Sighting.is_plain_in(self, layer: Layer, markers: [Marker]) -> Bool {
+pub spec fn Sighting.is_in(self, layer: Layer, markers: [Marker], depth: Int) -> Bool {
   markers.get(@marker) is some(planted)
-    and @encodings.is_empty()
+    and @encodings.size <= depth
     and are_in_order(@runs)
-    and every run in @runs { run.is_plain_in(layer, planted) }
+    and every run in @runs { run.is_in(layer, @encodings, planted) }
+}
+
+pub spec fn Sighting.is_in_output(self, bytes: [u8], markers: [Marker], depth: Int) -> Bool {
+  markers.get(@marker) is some(planted)
+    and @encodings.size <= depth
+    and are_in_order(@runs)
+    and every run in @runs { run.is_in_output(bytes, @encodings, planted) }
+}
+
+// Whether the two show the same characters of the same marker, wherever those are.
+pub spec fn Sighting.shows_the_same(self, other: Sighting) -> Bool {
+  @marker == other.marker and @runs.size == other.runs.size and every index, run in @runs {
+    run.from == other.runs[index].from and run.to == other.runs[index].to
+  }
 }
 
 // Changes its places to those that they were decoded from.

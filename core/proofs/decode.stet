@@ -171,3 +171,63 @@ spec fn are_linked_up_to(
       }
   }
 }
+
+// The last outer node that a node was read from.
+pub spec fn last_source(node: Node, outer: Layer, encoding: Encoding) -> Int {
+  token_at(outer, encoding, node.source, node.phase)?.last else dead_end
+}
+
+// What a decoded layer spells is encoded in the outer nodes that it was read from.
+pub proof fn reading_is_encoded(
+  inner: Layer,
+  outer: Layer,
+  encoding: Encoding,
+  sieve: Sieve,
+  first: Int,
+  last: Int,
+) {
+  require is_decoding(inner.nodes, outer, encoding, sieve), inner.leads(first, last)
+  require every byte in inner.text(first, last) { byte < 128 }
+
+  spec node = inner.nodes[first]
+  spec end = last_source(inner.nodes[last], outer, encoding)
+  spec text = outer.text(node.source, end)
+
+  claim outer.leads(node.source, end)
+  claim forms.encodes(text, encoding, node.phase, inner.text(first, last), :reader)
+
+  decreases last - first
+
+  token = token_at(outer, encoding, node.source, node.phase) else return
+  token_is_byte(outer, encoding, node.source, node.phase, token)
+  if first == last { return }
+
+  prove inner.text(first, last)[1..] == inner.text(inner.next(first), last)
+  reading_is_encoded(inner, outer, encoding, sieve, inner.next(first), last)
+  joint_is_crossed(outer, encoding, node.source, node.phase, token, token.next, token.next_phase)
+  texts_are_cut(outer, node.source, token.last, token.next, end)
+
+  cut = Cut {
+    last: outer.text(node.source, token.last).size - 1,
+    next: outer.text(node.source, token.next).size - 1,
+    next_phase: token.next_phase,
+  }
+
+  prove forms.is_cut(text, encoding, node.phase, inner.text(first, last), :reader, cut)
+}
+
+proof fn texts_are_cut(layer: Layer, first: Int, last: Int, next: Int, end: Int) {
+  require layer.leads(first, last), layer.leads(last, next), layer.leads(next, end)
+
+  spec text = layer.text(first, end)
+  spec last_at = layer.text(first, last).size - 1
+  spec next_at = layer.text(first, next).size - 1
+
+  claim layer.leads(first, end) and 0 <= last_at <= next_at < text.size
+  claim text[..last_at + 1] == layer.text(first, last)
+    and text[last_at..next_at + 1] == layer.text(last, next)
+    and text[next_at..] == layer.text(next, end)
+
+  join(layer, first, last, next)
+  join(layer, first, next, end)
+}
