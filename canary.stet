@@ -90,6 +90,9 @@ fn Markers.plant(edit self, name: Str, shape: Shape, policy: Policy) -> Text fai
 pub fn Markers.search(self, written: Output, depth: Size = default_depth) -> List<Finding> {
   claim every found in result { finding.shows_secret(found, @planted) }
 
+  // What a finding says is true of the bytes that were written.
+  claim every found in result { @is_true(found, written, depth) }
+
   var findings = List<Finding>()
   for destination, stream in output.streams_of(written) {
     sightings = search.find_leaks(@planted, stream.bytes, depth)
@@ -97,6 +100,17 @@ pub fn Markers.search(self, written: Output, depth: Size = default_depth) -> Lis
   }
 
   findings
+}
+
+spec fn Markers.is_true(self, found: Finding, written: Output, depth: Int) -> Bool {
+  output.streams_of(written).get(found.destination) is some(stream)
+    and found.encodings.size <= depth
+    and finding.is_placed(found, stream)
+    and any planted in @planted {
+      planted.name == found.marker
+        and finding.is_in_output(found, planted, stream.bytes)
+        and finding.is_counted(found, planted)
+    }
 }
 
 // Fails with all of the findings, if there are any.

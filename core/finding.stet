@@ -1,6 +1,7 @@
 // What a search reports.
 
 import ./encoding { Encoding }
+import ./forms
 import ./marker { Marker }
 import ./output { Stream, WriteRange }
 import ./sighting { Sighting }
@@ -71,8 +72,19 @@ pub fn describe(
     result.all(it => shows_secret(it, markers))
   }
 
+  claim result.size == sightings.size
+  claim every index, it in result {
+    it.destination == destination and tells_of(it, sightings[index], markers, stream)
+  }
+
   var findings = List<Finding>(), line = 1, counted = 0
-  for found in sightings {
+  for done, found in sightings {
+    invariant 0 <= counted <= stream.bytes.size and line == line_at(stream.bytes, counted)
+    invariant findings.size == done
+    invariant every index, it in findings {
+      it.destination == destination and tells_of(it, sightings[index], markers, stream)
+    }
+
     marker = markers[found.marker]
     start = found.first()
     end = found.last() + 1
@@ -109,7 +121,77 @@ pub spec fn shows_secret(found: Finding, markers: [Marker]) -> Bool {
   }
 }
 
+// Whether each piece's bytes hold its characters, under the finding's encodings.
+pub spec fn is_in_output(found: Finding, planted: Marker, bytes: [u8]) -> Bool {
+  every piece in found.pieces {
+    piece.start < piece.end <= bytes.size
+      and forms.is_written(
+        bytes[piece.start..piece.end],
+        found.encodings,
+        planted,
+        piece.from,
+        piece.to,
+        :reader,
+      )
+  }
+}
+
+// Whether it says how much its pieces show, and counts no character twice.
+pub spec fn is_counted(found: Finding, planted: Marker) -> Bool {
+  found.size == planted.value.size
+    and found.shown == found.pieces.sum(piece => piece.to - piece.from)
+    and (every index in 1..found.pieces.size {
+      found.pieces[index - 1].to <= found.pieces[index].from
+    })
+    and found.visible.size == found.size
+    and every index, char in found.visible.bytes {
+      char
+        == if found.pieces.any(piece => piece.from <= index < piece.to) {
+          planted.value[index]
+        } else {
+          '*'
+        }
+    }
+}
+
+// Whether its offsets, its line and its writes all say where its pieces are.
+pub spec fn is_placed(found: Finding, stream: Stream) -> Bool {
+  found.pieces.size > 0
+    and found.start == found.pieces[0].start
+    and found.end == found.pieces[found.pieces.size - 1].end
+    and found.start < found.end <= stream.bytes.size
+    and found.line == line_at(stream.bytes, found.start)
+    and stream.is_traced(found.writes, found.start, found.end)
+}
+
+pub spec fn line_at(bytes: [u8], offset: Int) -> Int {
+  if 0 <= offset <= bytes.size { 1 + bytes[..offset].count(byte => byte == '\n') } else { 0 }
+}
+
+// Whether a finding is the report of a sighting.
+pub spec fn tells_of(it: Finding, found: Sighting, markers: [Marker], stream: Stream) -> Bool {
+  markers.get(found.marker) is some(planted)
+    and it.marker == planted.name
+    and it.encodings == found.encodings
+    and it.shown == found.runs.sum(run => run.to - run.from)
+    and is_placed(it, stream)
+    and (not sighting.are_in_order(found.runs) or is_counted(it, planted))
+    and it.pieces.size == found.runs.size
+    and every index, run in found.runs {
+      it.pieces[index].from == run.from
+        and it.pieces[index].to == run.to
+        and it.pieces[index].start == run.first
+        and it.pieces[index].end == run.last + 1
+    }
+}
+
 fn visible_part(found: Sighting, marker: Marker) -> Text {
+  claim result.size == marker.value.size
+  claim every index, char in result.bytes {
+    char
+      == if found.runs.any(run => run.from <= index < run.to) { marker.value[index] } else { '*' }
+  }
+
   var text = ""
   for index, byte in marker.value.bytes {
     is_shown = found.runs.any(run => run.from <= index < run.to)

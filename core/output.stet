@@ -43,12 +43,7 @@ fn Stream.add(edit self, bytes: [u8]) {
 pub fn Stream.writes_between(self, start: Size, end: Size) -> List<WriteRange> {
   require start < end <= @bytes.size
 
-  // Each range is inside its write, and together they're just the bytes that were asked for.
-  claim every range in result { @holds(range) }
-  claim result.size > 0
-    and @start_of(result[0]) == start
-    and @end_of(result[result.size - 1]) == end
-  claim every i in 1..result.size { @end_of(result[i - 1]) == @start_of(result[i]) }
+  claim @is_traced(result, start, end)
 
   var ranges = List<WriteRange>()
   for write in @write_ends.partition_point(write_end => write_end <= start)..@write_ends.size {
@@ -68,6 +63,15 @@ pub fn Stream.writes_between(self, start: Size, end: Size) -> List<WriteRange> {
   }
 
   ranges
+}
+
+// Each range is inside its write, and together they're just the bytes from `start` up to `end`.
+pub spec fn Stream.is_traced(self, ranges: [WriteRange], start: Int, end: Int) -> Bool {
+  (every range in ranges { @holds(range) })
+    and ranges.size > 0
+    and @start_of(ranges[0]) == start
+    and @end_of(ranges[ranges.size - 1]) == end
+    and every i in 1..ranges.size { @end_of(ranges[i - 1]) == @start_of(ranges[i]) }
 }
 
 // How many bytes came before a write.
