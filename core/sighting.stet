@@ -65,6 +65,20 @@ pub spec fn Sighting.shows_the_same(self, other: Sighting) -> Bool {
   }
 }
 
+// Whether one of the sightings shows at least so many characters of a marker.
+pub spec fn show_at_least(sightings: [Sighting], marker: Int, count: Int) -> Bool {
+  any found in sightings {
+    found.marker == marker and found.runs.sum(run => run.to - run.from) >= count
+  }
+}
+
+// Whether, of every marker, the kept sightings show as much as any of the others.
+pub spec fn lose_nothing(kept: [Sighting], others: [Sighting]) -> Bool {
+  every other in others {
+    show_at_least(kept, other.marker, other.runs.sum(run => run.to - run.from))
+  }
+}
+
 // Changes its places to those that they were decoded from.
 pub fn Sighting.relocate(edit self, start_of: fn(Int) -> Int, end_of: fn(Int) -> Int) {
   for edit run in @runs {
@@ -76,6 +90,7 @@ pub fn Sighting.relocate(edit self, start_of: fn(Int) -> Int, end_of: fn(Int) ->
 // One leak can be seen in several layers. This keeps the best view of each, in order of place.
 pub fn one_for_each_leak(take sightings: List<Sighting>) -> List<Sighting> {
   claim every found in result { (old sightings).has(found) }
+  claim lose_nothing(result, old sightings)
 
   sightings.sort_by(found => (found.marker, found.first()))
 
@@ -88,6 +103,7 @@ pub fn one_for_each_leak(take sightings: List<Sighting>) -> List<Sighting> {
 // Adds a sighting, unless the last one is a better view of the same leak.
 pub fn keep_best(edit kept: List<Sighting>, take found: Sighting) {
   claim every it in kept { it == old found or (old kept).has(it) }
+  claim lose_nothing(kept, old kept) and lose_nothing(kept, [old found])
 
   while kept.last() is some(previous) and is_same_leak(previous, found) {
     if rank(found) <= rank(previous) { return }

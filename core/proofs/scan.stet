@@ -62,3 +62,70 @@ proof fn run_is_plain(layer: Layer, first: Int, marker: Marker, from: Int) {
     prove forms.is_plain(text[at..], marker, from + 1, end.0)
   }
 }
+
+// Whether some reading of a layer has a whole marker, with no encoding left on it.
+pub spec fn is_plain_in(layer: Layer, marker: Marker) -> Bool {
+  any first in 1..layer.nodes.size {
+    any last in first..layer.nodes.size {
+      layer.leads(first, last)
+        and forms.is_plain(layer.text(first, last), marker, 0, marker.value.size)
+    }
+  }
+}
+
+spec fn starts_whole(layer: Layer, at: Int, marker: Marker) -> Bool {
+  0 <= at < layer.nodes.size
+    and layer.byte(at) == marker.value[0]
+    and run_end(layer, at, marker, 0).0 == marker.value.size
+}
+
+spec fn are_found_before(end: Int, sightings: [Sighting], layer: Layer, markers: [Marker]) -> Bool {
+  every index, marker in markers {
+    every at in 0..end {
+      if starts_whole(layer, at, marker) {
+        sighting.show_at_least(sightings, index, marker.value.size)
+      }
+    }
+  }
+}
+
+proof fn plain_starts_whole(layer: Layer, marker: Marker) {
+  claim if is_plain_in(layer, marker) {
+    any at in 0..layer.nodes.size { starts_whole(layer, at, marker) }
+  }
+
+  prove every first in 1..layer.nodes.size {
+    every last in first..layer.nodes.size {
+      if layer.leads(first, last)
+          and forms.is_plain(layer.text(first, last), marker, 0, marker.value.size) {
+        starts_whole(layer, first, marker)
+      }
+    }
+  } by {
+    plain_is_run(layer, first, last, marker, 0)
+  }
+}
+
+proof fn plain_is_run(layer: Layer, first: Int, last: Int, marker: Marker, from: Int) {
+  spec text = layer.text(first, last)
+  spec size = marker.value.size
+
+  require layer.leads(first, last), forms.is_plain(text, marker, from, size)
+
+  claim run_end(layer, first, marker, from).0 == size
+
+  decreases size - from
+
+  prove every index in 1..text.size {
+    if forms.can_come_before(text[1..index], marker, from + 1)
+        and forms.is_plain(text[index..], marker, from + 1, size) {
+      run_end(layer, first, marker, from).0 == size
+    }
+  } by {
+    next = layer.node_at(first, last, index)
+    join(layer, first, next, last)
+    prove layer.text(first, next)[1..index] == text[1..index]
+    gap_is_passed(layer, first, next, marker, from + 1)
+    plain_is_run(layer, next, last, marker, from + 1)
+  }
+}
