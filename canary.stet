@@ -4,6 +4,7 @@ pub module
 
 import ./core/encoding
 import ./core/finding
+import ./core/forms
 import ./core/marker { Marker }
 import ./core/output
 import ./core/search
@@ -89,6 +90,15 @@ fn Markers.plant(edit self, name: Str, shape: Shape, policy: Policy) -> Text fai
 // findings are in the order of the destinations' first writes, and then of their offsets.
 pub fn Markers.search(self, written: Output, depth: Size = default_depth) -> List<Finding> {
   claim every found in result { finding.shows_secret(found, @planted) }
+
+  // If a whole value reached a destination, in any of the forms, a finding says so.
+  claim every destination, stream in output.streams_of(written) {
+    every planted in @planted {
+      if forms.has_whole(stream.bytes, planted, depth) {
+        finding.has_whole(result, planted, destination)
+      }
+    }
+  }
 
   // What a finding says is true of the bytes that were written.
   claim every found in result { @is_true(found, written, depth) }

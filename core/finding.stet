@@ -121,6 +121,15 @@ pub spec fn shows_secret(found: Finding, markers: [Marker]) -> Bool {
   }
 }
 
+// Whether some finding is of a whole marker, in one destination.
+pub spec fn has_whole(findings: [Finding], planted: Marker, destination: Str) -> Bool {
+  any found in findings {
+    found.marker == planted.name
+      and found.destination == destination
+      and found.shown == planted.value.size
+  }
+}
+
 // Whether each piece's bytes hold its characters, under the finding's encodings.
 pub spec fn is_in_output(found: Finding, planted: Marker, bytes: [u8]) -> Bool {
   every piece in found.pieces {

@@ -9,6 +9,23 @@ import ./marker { Marker }
 // An encoder always escapes its own % or \, but a reader takes one that begins no escape as it is.
 pub type Rules = encoder | reader
 
+// Whether some range of the output is a whole marker, as up to `depth` encoders would write it.
+pub spec fn has_whole(output: [u8], marker: Marker, depth: Int) -> Bool {
+  any place: Place { is_whole_at(output, place, marker, depth) }
+}
+
+pub spec data Place { start: Int, end: Int, encodings: List<Encoding> }
+
+pub spec fn is_whole_at(output: [u8], place: Place, marker: Marker, depth: Int) -> Bool {
+  0 <= place.start < place.end <= output.size
+    and place.encodings.size <= depth
+    and is_whole(output[place.start..place.end], place.encodings, marker)
+}
+
+pub spec fn is_whole(text: [u8], encodings: [Encoding], marker: Marker) -> Bool {
+  is_written(text, encodings, marker, 0, marker.value.size, :encoder)
+}
+
 // Whether the whole text is a marker's characters from `from` up to `to`, under some encodings, the
 // outermost of which comes first.
 pub spec fn is_written(

@@ -231,3 +231,151 @@ proof fn texts_are_cut(layer: Layer, first: Int, last: Int, next: Int, end: Int)
   join(layer, first, last, next)
   join(layer, first, next, end)
 }
+
+// Whether the tokens from here on are just these bytes.
+spec fn decodes_to(outer: Layer, encoding: Encoding, at: Int, phase: Int, plain: [u8]) -> Bool {
+  decreases plain.size
+
+  byte = plain.first() else return true
+  token_at(outer, encoding, at, phase) is some(token)
+    and token.byte == byte
+    and decodes_to(outer, encoding, token.next, token.next_phase, plain[1..])
+}
+
+// What an encoder wrote in the outer layer is in the decoded one, unless encoding left it as it
+// was.
+pub proof fn encoded_is_reading(
+  inner: Layer,
+  outer: Layer,
+  encoding: Encoding,
+  sieve: Sieve,
+  first: Int,
+  last: Int,
+  plain: forms.Decoded,
+) {
+  require is_decoding(inner.nodes, outer, encoding, sieve)
+  require has_every_start(inner.nodes, outer, encoding, sieve), outer.leads(first, last)
+  require forms.encodes(outer.text(first, last), encoding, plain.phase, plain.text, :encoder)
+  require plain.text != outer.text(first, last), plain.text.size >= sieve.least_size
+  require every byte in plain.text { byte < 128 and sieve.is_useful[byte] }
+
+  claim any at in 1..inner.nodes.size { spells(inner, at, plain.text) }
+
+  encoded_is_decoded(outer, encoding, first, last, plain.phase, plain.text)
+  decoded_goes_on(outer, encoding, sieve, first, plain.phase, plain.text, sieve.least_size)
+  prove must_start(outer, encoding, first, plain.phase, sieve)
+  prove every at in 1..inner.nodes.size {
+    if place_of(inner.nodes[at]) == first * 3 + plain.phase { spells(inner, at, plain.text) }
+  } by {
+    decoded_is_spelled(inner, outer, encoding, sieve, at, plain.text)
+  }
+}
+
+pub spec fn spells(layer: Layer, first: Int, text: [u8]) -> Bool {
+  any last in first..layer.nodes.size {
+    layer.leads(first, last) and layer.text(first, last) == text
+  }
+}
+
+proof fn encoded_is_decoded(
+  outer: Layer,
+  encoding: Encoding,
+  first: Int,
+  last: Int,
+  phase: Int,
+  plain: [u8],
+) {
+  spec text = outer.text(first, last)
+
+  require outer.leads(first, last), forms.encodes(text, encoding, phase, plain, :encoder)
+  require every byte in plain { byte < 128 }
+
+  claim plain.size > 0 and is_read_as(outer, encoding, first, last, phase, plain)
+
+  decreases plain.size
+
+  if plain.size == 1 {
+    byte_is_token(outer, encoding, first, last, u8(phase), plain[0])
+    return
+  }
+
+  forms.has_cut(text, encoding, phase, plain, :encoder)
+  prove every cut: Cut {
+    if forms.is_cut(text, encoding, phase, plain, :encoder, cut) {
+      is_read_as(outer, encoding, first, last, phase, plain)
+    }
+  } by {
+    next = outer.node_at(first, last, cut.next)
+    end = outer.node_at(first, next, cut.last)
+    texts_are_cut(outer, first, end, next, last)
+    byte_is_token(outer, encoding, first, end, u8(phase), plain[0])
+    encoded_is_decoded(outer, encoding, next, last, cut.next_phase, plain[1..])
+    if token_at(outer, encoding, first, phase) is some(token) {
+      joint_is_crossed(outer, encoding, first, u8(phase), token, next, u8(cut.next_phase))
+      prove decodes_to(outer, encoding, first, phase, plain)
+    }
+  }
+}
+
+spec fn is_read_as(
+  outer: Layer,
+  encoding: Encoding,
+  first: Int,
+  last: Int,
+  phase: Int,
+  plain: [u8],
+) -> Bool {
+  decodes_to(outer, encoding, first, phase, plain)
+    and (encoding is :hex | :base64
+      or (phase == 0
+        and (comes_to_escape(outer, encoding, first) or plain == outer.text(first, last))))
+}
+
+proof fn decoded_goes_on(
+  outer: Layer,
+  encoding: Encoding,
+  sieve: Sieve,
+  at: Int,
+  phase: Int,
+  plain: [u8],
+  count: Int,
+) {
+  require decodes_to(outer, encoding, at, phase, plain), count <= plain.size
+  require every byte in plain { sieve.is_useful[byte] }
+
+  claim goes_on(outer, encoding, at, phase, sieve, count)
+  decreases plain.size
+
+  if count > 0 and token_at(outer, encoding, at, phase) is some(token) {
+    decoded_goes_on(outer, encoding, sieve, token.next, token.next_phase, plain[1..], count - 1)
+  }
+}
+
+proof fn decoded_is_spelled(
+  inner: Layer,
+  outer: Layer,
+  encoding: Encoding,
+  sieve: Sieve,
+  at: Int,
+  plain: [u8],
+) {
+  require is_decoding(inner.nodes, outer, encoding, sieve), dead_end < at < inner.nodes.size
+  require plain.size > 0, every byte in plain { sieve.is_useful[byte] }
+  require decodes_to(outer, encoding, inner.nodes[at].source, inner.nodes[at].phase, plain)
+
+  claim spells(inner, at, plain)
+  decreases plain.size
+
+  if plain.size == 1 {
+    prove inner.leads(at, at) and inner.text(at, at) == plain
+    return
+  }
+
+  next = inner.next(at)
+  decoded_is_spelled(inner, outer, encoding, sieve, next, plain[1..])
+  prove every last in next..inner.nodes.size {
+    if inner.leads(next, last) and inner.text(next, last) == plain[1..] {
+      inner.leads(at, last) and inner.text(at, last) == plain
+    }
+  }
+}
