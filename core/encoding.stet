@@ -51,7 +51,7 @@ fn literal(layer: Layer, at: Int, phase: Phase) -> Token? {
 // What dumps put between bytes, as in "61 62", "61:62" and "0x61, 0x62". A form's space is a plus.
 const hex_gaps = ascii_set(" \t\r\n:,-+")
 
-fn read_hex(layer: Layer, at: Int) -> Token? {
+inline fn read_hex(layer: Layer, at: Int) -> Token? {
   high = try layer.byte(at).to_digit(16)
   last = layer.next_unwrapped(at)
   low = try layer.byte(last).to_digit(16)
@@ -78,7 +78,7 @@ const base64_digits: List<u8?> = List.filled_by(256, byte => match u8(byte) {
 pub fn is_base64(byte: u8) -> Bool { base64_digits[byte] is not none or byte == '=' }
 
 // A byte is always in two characters. It starts at bit 0, 2 or 4 of the first, by its phase.
-fn read_base64(layer: Layer, at: Int, phase: Phase) -> Token? {
+inline fn read_base64(layer: Layer, at: Int, phase: Phase) -> Token? {
   high = Int(try base64_digits[layer.byte(at)])
   last = layer.next_unwrapped(at)
   low = Int(try base64_digits[layer.byte(last)])

@@ -45,6 +45,24 @@ proof fn base64_agrees(layer: Layer, at: Int, phase: Phase, byte: u8) {
 
   base64_digits_agree(layer.byte(at))
   base64_digits_agree(layer.byte(layer.hop(at)))
+
+  // Without this, the search only just finds the arithmetic.
+  if base64_digits[layer.byte(at)] is some(high)
+      and base64_digits[layer.byte(layer.hop(at))] is some(low) {
+    bits_agree(high, low, phase)
+  }
+}
+
+proof fn bits_agree(high: Int, low: Int, phase: Phase) {
+  require 0 <= high < 64, 0 <= low < 64
+
+  claim ((high * 64 + low) >> (4 - 2 * phase)) % 256 == match phase {
+    0 => high * 4 + low / 16
+    1 => high % 16 * 16 + low / 4
+    else => high % 4 * 64 + low
+  } by {
+    cases phase
+  }
 }
 
 // A token is a byte in its encoding.
