@@ -1,0 +1,153 @@
+// A search finds whatever `forms.has_whole` describes. These show that the description isn't too
+// narrow: it takes in a value among any other text, and then any encoding of all of that.
+
+import ./core/encoding { Encoding }
+import ./core/forms { Cut, Decoded, Place, encodes, has_whole }
+import ./core/marker { Marker }
+
+pub proof fn a_value_is_whole_in_any_text(text: [u8], at: Int, marker: Marker) {
+  require appears_at(text, marker.value.bytes, at)
+
+  claim has_whole(text, marker, 0)
+
+  end = at + marker.value.size
+  rest_is_plain(marker, 0)
+  prove text[at..end] == marker.value.bytes[0..]
+  prove forms.is_whole_at(text, Place { start: at, end, encodings: [] }, marker, 0)
+}
+
+proof fn rest_is_plain(marker: Marker, from: Int) {
+  require 0 <= from < marker.value.size
+
+  spec text = marker.value.bytes[from..]
+
+  claim forms.is_plain(text, marker, from, marker.value.size)
+
+  decreases marker.value.size - from
+
+  if from + 1 < marker.value.size {
+    rest_is_plain(marker, from + 1)
+    prove forms.can_come_before(text[1..1], marker, from + 1)
+    prove text[1..] == marker.value.bytes[from + 1..]
+  }
+}
+
+pub proof fn encoding_keeps_a_value_whole(
+  plain: [u8],
+  encoding: Encoding,
+  before: [u8],
+  encoded: [u8],
+  after: [u8],
+  marker: Marker,
+  depth: Int,
+) {
+  require has_whole(plain, marker, depth), encodes(encoded, encoding, 0, plain, :encoder)
+
+  spec text = before + encoded + after
+
+  claim has_whole(text, marker, depth + 1)
+
+  prove every inner: Place {
+    if forms.is_whole_at(plain, inner, marker, depth) { has_whole(text, marker, depth + 1) }
+  } by {
+    part_is_encoded(encoded, encoding, 0, plain, inner.start, inner.end)
+    prove every part: Part {
+      if is_part(encoded, encoding, part, plain[inner.start..inner.end]) {
+        has_whole(text, marker, depth + 1)
+      }
+    } by {
+      encodings = [encoding] + inner.encodings
+      place = Place { start: before.size + part.start, end: before.size + part.end, encodings }
+      decoded = Decoded { text: plain[inner.start..inner.end], phase: part.phase }
+      prove encodings[1..] == inner.encodings
+      prove text[place.start..place.end] == encoded[part.start..part.end]
+      forms.one_goes_on(
+        text[place.start..place.end],
+        encodings,
+        decoded,
+        marker,
+        0,
+        marker.value.size,
+        :encoder,
+      )
+      prove forms.is_whole_at(text, place, marker, depth + 1)
+    }
+  }
+}
+
+spec data Part { start: Int, end: Int, phase: Int }
+
+spec fn is_part(text: [u8], encoding: Encoding, part: Part, plain: [u8]) -> Bool {
+  0 <= part.start < part.end <= text.size
+    and encodes(text[part.start..part.end], encoding, part.phase, plain, :encoder)
+}
+
+// Any range of what was encoded is encoded by a range of the text.
+proof fn part_is_encoded(
+  text: [u8],
+  encoding: Encoding,
+  phase: Int,
+  plain: [u8],
+  start: Int,
+  end: Int,
+) {
+  require encodes(text, encoding, phase, plain, :encoder), 0 <= start < end <= plain.size
+
+  claim has_part(text, encoding, phase, plain, start, end)
+  decreases plain.size
+
+  if plain.size == 1 {
+    prove text[0..text.size] == text and plain[start..end] == plain
+    prove is_part(text, encoding, Part { start: 0, end: text.size, phase }, plain[start..end])
+    return
+  }
+
+  forms.has_cut(text, encoding, phase, plain, :encoder)
+  prove every cut: Cut {
+    if forms.is_cut(text, encoding, phase, plain, :encoder, cut) {
+      has_part(text, encoding, phase, plain, start, end)
+    }
+  } by {
+    if end == 1 {
+      prove is_part(text, encoding, Part { start: 0, end: cut.last + 1, phase }, plain[start..end])
+    } else {
+      rest = text[cut.next..]
+      part_is_encoded(rest, encoding, cut.next_phase, plain[1..], max(start - 1, 0), end - 1)
+      prove every part: Part {
+        if is_part(rest, encoding, part, plain[1..][max(start - 1, 0)..end - 1])
+            and (start > 1 or (part.start == 0 and part.phase == cut.next_phase)) {
+          has_part(text, encoding, phase, plain, start, end)
+        }
+      } by {
+        moved = Part { ..part, start: cut.next + part.start, end: cut.next + part.end }
+        prove text[moved.start..moved.end] == rest[part.start..part.end]
+        if start > 0 {
+          prove plain[start..end] == plain[1..][start - 1..end - 1]
+          prove is_part(text, encoding, moved, plain[start..end])
+        } else {
+          head = text[0..moved.end]
+          prove head[..cut.last + 1] == text[..cut.last + 1]
+          prove head[cut.last..cut.next + 1] == text[cut.last..cut.next + 1]
+          prove head[cut.next..] == rest[part.start..part.end]
+          prove plain[0..end][1..] == plain[1..][0..end - 1]
+          prove forms.is_cut(head, encoding, phase, plain[0..end], :encoder, cut)
+          prove is_part(text, encoding, Part { start: 0, end: moved.end, phase }, plain[start..end])
+        }
+      }
+    }
+  }
+}
+
+spec fn has_part(
+  text: [u8],
+  encoding: Encoding,
+  phase: Int,
+  plain: [u8],
+  start: Int,
+  end: Int,
+) -> Bool {
+  0 <= start < end <= plain.size and any part: Part {
+    is_part(text, encoding, part, plain[start..end])
+      and (start > 0 or (part.start == 0 and part.phase == phase))
+  }
+}
