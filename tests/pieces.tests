@@ -82,3 +82,19 @@ test "the digits of an escape don't lengthen the piece after it" {
   finding = only(search_log(markers, "pw%3D{token[3..12]}"))
   expect (finding.shown, finding.start) == (9, 5)
 }
+
+test "a policy can ask for pieces as short as one character, bare or masked" {
+  size = each(1..=4)
+  var markers = Markers("seed")
+  token = markers.token("token", Policy { report_from: size })
+  piece = token[10..10 + size]
+  expect only(search_log(markers, "<{piece}>", 0)).shown == size
+  expect search_log(markers, "<{piece[1..]}>", 0).is_empty()
+  expect only(search_log(markers, "***" + token.last_bytes(size), 0)).shown == size
+}
+
+test "only a card number is read in groups" {
+  var markers = Markers("seed")
+  password = markers.password("password")
+  expect search_log(markers, password.bytes.chunks(4).list().join(each(" ", "-"))).is_empty()
+}

@@ -1,4 +1,6 @@
 import canary { Markers, Policy }
+import codec
+import ./helpers { search_log }
 
 test "the same random bytes give the same values, in any order" (random_bytes: List<u8>) {
   var one = Markers(random_bytes), other = Markers(random_bytes)
@@ -65,4 +67,39 @@ test "a marker that couldn't be searched for is refused, and its name stays free
   expect markers.token("a", Policy { allow_last: 24 }, prefix: "sk_") fails :nothing_secret
   expect markers.password("a").size == 16
   expect markers.card_number("a") fails :name_taken("a")
+}
+
+// A test that fixed its random bytes may have these values written in its expected output.
+test "fixed random bytes give the values that they always have" {
+  var markers = Markers("seed")
+  expect [markers.password("password"), markers.card_number("card"), markers.token("token")]
+    == ["P$LqeJ0M0e0f5moa", "4108947524824351", "yySNGhQh2L60rJZRTnvPEVDw"]
+}
+
+test "a refusal says what's wrong" {
+  problems: List<canary.Problem> = [
+    :name_taken("a"),
+    :not_visible_ascii,
+    :alphabet_too_small,
+    :too_short(6),
+    :nothing_secret,
+  ]
+  expect problems.map(problem => "{problem}") == [
+    "there's already a marker named a",
+    "a prefix or an alphabet has to be visible ASCII, with no spaces",
+    "an alphabet needs two characters besides masks and separators",
+    "a value with under 6 random characters could show up by chance",
+    "the policy allows the whole value to show",
+  ]
+}
+
+test "any prefix, alphabet and size is refused, or gives a value that's found" (
+  prefix: Text,
+  alphabet: Text,
+  size: u8,
+  policy: Policy,
+) {
+  var markers = Markers("seed")
+  token = markers.token("token", policy, size, prefix, alphabet + each("", "01")) catch _ { return }
+  expect search_log(markers, codec.base64(token), 1).any(it => it.visible == token)
 }
