@@ -12,7 +12,6 @@ pub proof fn a_value_is_whole_in_any_text(text: [u8], at: Int, marker: Marker) {
 
   end = at + marker.value.size
   rest_is_plain(marker, 0)
-  prove text[at..end] == marker.value.bytes[0..]
   prove forms.is_whole_at(text, Place { start: at, end, encodings: [] }, marker, 0)
 }
 
@@ -25,11 +24,7 @@ proof fn rest_is_plain(marker: Marker, from: Int) {
 
   decreases marker.value.size - from
 
-  if from + 1 < marker.value.size {
-    rest_is_plain(marker, from + 1)
-    prove forms.can_come_before(text[1..1], marker, from + 1)
-    prove text[1..] == marker.value.bytes[from + 1..]
-  }
+  if from + 1 < marker.value.size { rest_is_plain(marker, from + 1) }
 }
 
 pub proof fn encoding_keeps_a_value_whole(
@@ -59,8 +54,6 @@ pub proof fn encoding_keeps_a_value_whole(
       encodings = [encoding] + inner.encodings
       place = Place { start: before.size + part.start, end: before.size + part.end, encodings }
       decoded = Decoded { text: plain[inner.start..inner.end], phase: part.phase }
-      prove encodings[1..] == inner.encodings
-      prove text[place.start..place.end] == encoded[part.start..part.end]
       forms.one_goes_on(
         text[place.start..place.end],
         encodings,
@@ -70,7 +63,6 @@ pub proof fn encoding_keeps_a_value_whole(
         marker.value.size,
         :encoder,
       )
-      prove forms.is_whole_at(text, place, marker, depth + 1)
     }
   }
 }
@@ -97,7 +89,6 @@ proof fn part_is_encoded(
   decreases plain.size
 
   if plain.size == 1 {
-    prove text[0..text.size] == text and plain[start..end] == plain
     prove is_part(text, encoding, Part { start: 0, end: text.size, phase }, plain[start..end])
     return
   }
@@ -120,19 +111,10 @@ proof fn part_is_encoded(
         }
       } by {
         moved = Part { ..part, start: cut.next + part.start, end: cut.next + part.end }
-        prove text[moved.start..moved.end] == rest[part.start..part.end]
-        if start > 0 {
-          prove plain[start..end] == plain[1..][start - 1..end - 1]
-          prove is_part(text, encoding, moved, plain[start..end])
-        } else {
-          head = text[0..moved.end]
-          prove head[..cut.last + 1] == text[..cut.last + 1]
-          prove head[cut.last..cut.next + 1] == text[cut.last..cut.next + 1]
-          prove head[cut.next..] == rest[part.start..part.end]
-          prove plain[0..end][1..] == plain[1..][0..end - 1]
-          prove forms.is_cut(head, encoding, phase, plain[0..end], :encoder, cut)
-          prove is_part(text, encoding, Part { start: 0, end: moved.end, phase }, plain[start..end])
-        }
+        longer = Part { start: 0, end: moved.end, phase }
+
+        // It's the part that was found in the rest, with the first byte if that's wanted too.
+        prove is_part(text, encoding, if start > 0 { moved } else { longer }, plain[start..end])
       }
     }
   }

@@ -31,10 +31,8 @@ pub fn Sieve.new(markers: [Marker]) -> Sieve {
   for byte in concat([chars.ellipsis, chars.bullets]) { sieve.is_useful[byte] = true }
   for done, marker in markers {
     invariant sieve.lets_syntax_through()
-    invariant every earlier in markers[..done] { sieve.lets_through(earlier) }
 
     for at, byte in marker.value.bytes {
-      invariant sieve.lets_syntax_through()
       invariant every earlier in markers[..done] { sieve.lets_through(earlier) }
       invariant every earlier in marker.value.bytes[..at] { sieve.is_useful[earlier] }
 
@@ -228,7 +226,6 @@ inline fn link(edit nodes: [Node], outer: Layer, encoding: Encoding) {
 
     token = token_of(nodes[at], outer, encoding)
     for ahead in at + 1..nodes.size {
-      invariant are_linked_up_to(at, nodes, old nodes, outer, encoding)
       invariant every passed in 1..ahead {
         place_of(nodes[passed]) != token.next * 3 + token.next_phase
       }

@@ -186,6 +186,11 @@ fn read_code_point(layer: Layer, at: Int) -> (Int, Int)? {
   for count in 1..7 {
     invariant every size in 3..count + 2 { layer.byte(layer.hops(at, size)) != '}' }
 
+    // A longer escape has this character among its digits.
+    prove every size in count + 2..9 {
+      layer.hopped(brace, size - 2)[count - 1] == layer.byte(layer.hops(brace, count))
+    }
+
     (code, last) = try read_digits(layer, brace, count, 16)
     closing = layer.next_unwrapped(last)
     prove closing == layer.hops(at, count + 2)

@@ -6,7 +6,7 @@ part proofs/forms
 import ./encoding { Encoding }
 import ./marker { Marker }
 
-// An encoder always escapes its own % or \, but a reader takes one that begins no escape as it is.
+// An encoder always escapes its own % or \, but a reader may also take one as it is.
 pub type Rules = encoder | reader
 
 // Whether some range of the output is a whole marker, as up to `depth` encoders would write it.
@@ -37,9 +37,10 @@ pub spec fn is_written(
   rules: Rules,
 ) -> Bool {
   claim if encodings.is_empty() { result == is_plain(text, marker, from, to) } by {
-    prove encodings.is_empty() == false
-      or is_written_through(text, encodings, Peeled { texts: [] }.texts, marker, from, to, rules)
-        == is_plain(text, marker, from, to)
+    nothing = Peeled { texts: [] }
+    prove if encodings.is_empty() and is_plain(text, marker, from, to) {
+      is_written_through(text, encodings, nothing.texts, marker, from, to, rules)
+    }
   }
 
   any peeled: Peeled {

@@ -41,10 +41,7 @@ pub fn Scanner.new(markers: [Marker]) -> Scanner {
 
   var starts = List.filled(256, List<Start>())
   for index, marker in markers {
-    invariant can_all_begin(markers[..index], starts)
-
     for from, byte in marker.value.bytes {
-      invariant can_all_begin(markers[..index], starts)
       invariant from == 0 or starts[marker.value[0]].any(start => start.begins(index, marker))
 
       second = if marker.telling_size > 1 { marker.value.get(from + 1) } else { none }

@@ -29,8 +29,6 @@ pub fn find_leaks(
   sieve = Sieve(markers)
   var sightings = List<Sighting>(), start = 0
   while start < bytes.size {
-    invariant every found in sightings { found.shows_secret(markers) }
-    invariant every found in sightings { found.is_in_output(bytes, markers, depth) }
     invariant has_each_whole(sightings, bytes, 0, start, markers, depth)
 
     end = block_end(bytes, start + least_block_size, sieve)

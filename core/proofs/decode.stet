@@ -207,13 +207,12 @@ pub proof fn reading_is_encoded(
   joint_is_crossed(outer, encoding, node.source, node.phase, token, token.next, token.next_phase)
   texts_are_cut(outer, node.source, token.last, token.next, end)
 
-  cut = Cut {
+  // The first token, the joint after it and the rest of the reading make up the text.
+  prove forms.is_cut(text, encoding, node.phase, inner.text(first, last), :reader, Cut {
     last: outer.text(node.source, token.last).size - 1,
     next: outer.text(node.source, token.next).size - 1,
     next_phase: token.next_phase,
-  }
-
-  prove forms.is_cut(text, encoding, node.phase, inner.text(first, last), :reader, cut)
+  })
 }
 
 proof fn texts_are_cut(layer: Layer, first: Int, last: Int, next: Int, end: Int) {
@@ -263,7 +262,6 @@ pub proof fn encoded_is_reading(
 
   encoded_is_decoded(outer, encoding, first, last, plain.phase, plain.text)
   decoded_goes_on(outer, encoding, sieve, first, plain.phase, plain.text, sieve.least_size)
-  prove must_start(outer, encoding, first, plain.phase, sieve)
   prove every at in 1..inner.nodes.size {
     if place_of(inner.nodes[at]) == first * 3 + plain.phase { spells(inner, at, plain.text) }
   } by {
@@ -366,16 +364,8 @@ proof fn decoded_is_spelled(
   claim spells(inner, at, plain)
   decreases plain.size
 
-  if plain.size == 1 {
-    prove inner.leads(at, at) and inner.text(at, at) == plain
-    return
-  }
+  if plain.size == 1 { return }
 
   next = inner.next(at)
   decoded_is_spelled(inner, outer, encoding, sieve, next, plain[1..])
-  prove every last in next..inner.nodes.size {
-    if inner.leads(next, last) and inner.text(next, last) == plain[1..] {
-      inner.leads(at, last) and inner.text(at, last) == plain
-    }
-  }
 }

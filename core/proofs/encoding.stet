@@ -30,8 +30,6 @@ proof fn base64_digits_agree(char: u8) {
     forms.base64_digit(char) == Int(digit)
   } else {
     forms.base64_digit(char) is none
-  } by {
-    cases char
   }
 }
 
@@ -39,12 +37,9 @@ proof fn base64_agrees(layer: Layer, at: Int, phase: Phase, byte: u8) {
   require 0 <= at < layer.nodes.size
 
   claim (read_token(layer, :base64, at, phase) is some(token) and token.byte == byte)
-      == forms.is_base64_byte(layer.byte(at), layer.byte(layer.hop(at)), phase, byte) by {
-    cases phase
-  }
+    == forms.is_base64_byte(layer.byte(at), layer.byte(layer.hop(at)), phase, byte)
 
   base64_digits_agree(layer.byte(at))
-  base64_digits_agree(layer.byte(layer.hop(at)))
 
   // Without this, the search only just finds the arithmetic.
   if base64_digits[layer.byte(at)] is some(high)
@@ -60,8 +55,6 @@ proof fn bits_agree(high: Int, low: Int, phase: Phase) {
     0 => high * 4 + low / 16
     1 => high % 16 * 16 + low / 4
     else => high % 4 * 64 + low
-  } by {
-    cases phase
   }
 }
 

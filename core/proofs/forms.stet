@@ -68,23 +68,6 @@ pub proof fn one_comes_off(
     encodes(text, encodings[0], inner.phase, inner.text, rules)
       and is_written(inner.text, encodings[1..], marker, from, to, rules)
   }
-
-  prove every peeled: Peeled {
-    if is_written_through(text, encodings, peeled.texts, marker, from, to, rules) {
-      peeled.texts.size > 0
-        and is_written(peeled.texts[0].text, encodings[1..], marker, from, to, rules)
-    }
-  } by {
-    is_witness(
-      peeled.texts[0].text,
-      encodings[1..],
-      Peeled { texts: peeled.texts[1..] },
-      marker,
-      from,
-      to,
-      rules,
-    )
-  }
 }
 
 pub proof fn one_goes_on(
@@ -145,7 +128,6 @@ pub proof fn written_is_bounded(
     return
   }
 
-  one_comes_off(text, encodings, marker, from, to, rules)
   prove every inner: Decoded {
     if encodes(text, outermost, inner.phase, inner.text, rules)
         and is_written(inner.text, encodings[1..], marker, from, to, rules) {
@@ -205,10 +187,6 @@ proof fn byte_is_bounded(chars: [u8], encoding: Encoding, phase: Int, byte: u8, 
   claim chars.size >= if encoding is :base64 { 2 } else { 1 }
 
   only_blanks_are_lost(chars, false)
-  if encoding is :backslash and is_long_escape(unwrapped(chars[1..]), byte) {
-    only_blanks_are_lost(chars[1..], false)
-    prove every char in unwrapped(chars[1..]) { is_syntax(char) }
-  }
 }
 
 proof fn joint_is_syntax(joint: [u8], encoding: Encoding, phase: Int, next_phase: Int) {
@@ -217,13 +195,6 @@ proof fn joint_is_syntax(joint: [u8], encoding: Encoding, phase: Int, next_phase
   claim every index in 1..joint.size - 1 { is_syntax(joint[index]) }
 
   if not joint.is_empty() { only_blanks_are_lost(joint[1..], false) }
-  prove every end in 1..joint.size {
-    if is_hex_joint(joint, end) {
-      every index in 1..joint.size - 1 { is_syntax(joint[index]) }
-    }
-  } by {
-    only_blanks_are_lost(joint[end..], false)
-  }
 }
 
 // The last character is left out of the search, since a joint's belongs to the next byte.

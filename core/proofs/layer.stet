@@ -169,7 +169,6 @@ proof fn hops_skip_wraps(layer: Layer, first: Int, last: Int) {
 
   if first != last {
     wrap_is_skipped(layer, layer.next(first), last)
-    prove layer.text(first, last)[1..] == layer.text(layer.next(first), last)
     prove bare == [layer.byte(first)] + without_wraps(layer.text(layer.hop(first), last), false)
     hops_skip_wraps(layer, layer.hop(first), last)
   }
@@ -186,8 +185,5 @@ proof fn wrap_is_skipped(layer: Layer, first: Int, last: Int) {
 
   decreases last - first
 
-  if is_blank(layer.byte(first)) {
-    wrap_is_skipped(layer, layer.next(first), last)
-    prove layer.text(first, last)[1..] == layer.text(layer.next(first), last)
-  }
+  if is_blank(layer.byte(first)) { wrap_is_skipped(layer, layer.next(first), last) }
 }

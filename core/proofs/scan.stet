@@ -25,7 +25,6 @@ proof fn gap_is_passed(layer: Layer, before: Int, at: Int, marker: Marker, index
 
   next = layer.next(before)
   set = if marker.starts_group(index) { chars.group_gaps } else { chars.blanks }
-  prove text[1..] == layer.text(next, at)
   if forms.can_come_before(text[1..text.size - 1], marker, index) { skips_to(layer, next, at, set) }
 }
 
@@ -55,11 +54,6 @@ proof fn run_is_plain(layer: Layer, first: Int, marker: Marker, from: Int) {
     run_is_plain(layer, next, marker, from + 1)
     gap_is_passed(layer, first, next, marker, from + 1)
     join(layer, first, next, end.1)
-
-    text = layer.text(first, end.1)
-    at = layer.text(first, next).size - 1
-    prove forms.can_come_before(text[1..at], marker, from + 1)
-    prove forms.is_plain(text[at..], marker, from + 1, end.0)
   }
 }
 
@@ -124,7 +118,6 @@ proof fn plain_is_run(layer: Layer, first: Int, last: Int, marker: Marker, from:
   } by {
     next = layer.node_at(first, last, index)
     join(layer, first, next, last)
-    prove layer.text(first, next)[1..index] == text[1..index]
     gap_is_passed(layer, first, next, marker, from + 1)
     plain_is_run(layer, next, last, marker, from + 1)
   }

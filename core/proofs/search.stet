@@ -10,8 +10,6 @@ proof fn text_is_output(outermost: Layer, bytes: [u8], start: Int, end: Int) {
       outermost.leads(first, last)
         and outermost.text(first, last) == bytes[start + first - 1..start + last]
     }
-  } by {
-    range_is_output(outermost, bytes, start, end, first, last)
   }
 }
 
@@ -68,7 +66,6 @@ proof fn lifted_is_in(
   claim found.is_in(outer, markers, depth)
 
   marker = markers[found.marker]
-  prove found.encodings[1..] == before.encodings
   prove every index, run in found.runs { run.is_in(outer, found.encodings, marker) } by {
     inside = before.runs[index]
     plain = inner.text(inside.first, inside.last)
@@ -155,6 +152,8 @@ proof fn wholes_are_in_block(
   } by {
     text = bytes[place.start..place.end]
     forms.written_is_bounded(text, place.encodings, marker, 0, marker.value.size, :encoder)
+
+    // If it reached the block's last byte, that byte would be a useful one.
     prove if end <= place.end { sieve.is_useful[text[end - 1 - place.start]] }
 
     spot = Spot {
@@ -164,7 +163,6 @@ proof fn wholes_are_in_block(
     }
 
     range_is_output(outermost, bytes, start, end, spot.first, spot.last)
-    prove is_whole_at(outermost, spot, marker, depth)
   }
 }
 
@@ -214,6 +212,8 @@ proof fn under_is_inside(
   } by {
     text = outer.text(spot.first, spot.last)
     rest = spot.encodings[1..]
+
+    // The outermost encoding has some text inside it, which holds the marker under the rest.
     forms.one_comes_off(text, spot.encodings, marker, 0, marker.value.size, :encoder)
     prove every plain: forms.Decoded {
       if forms.encodes(text, encoding, plain.phase, plain.text, :encoder)
