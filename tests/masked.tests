@@ -48,6 +48,12 @@ test "the first four digits are a leak when only the last four are allowed" {
   expect only(search_log(markers, "{card[..4]} **** **** {card[12..]}")).shown == 8
 }
 
+test "a masked card number is found with tabs between its groups" {
+  var markers = Markers("seed")
+  card = markers.card_number("card")
+  expect only(search_log(markers, "{card[..4]}\t****\t****\t{card[12..]}")).shown == 8
+}
+
 test "a middle that shows between masks is a leak" {
   var markers = Markers("seed")
   card = markers.card_number("card", Policy { allow_last: 4 })
