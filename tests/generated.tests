@@ -133,6 +133,23 @@ test "a masked value is found under any encodings, and each piece is where it's 
   }
 }
 
+// Whatever may part the groups of a whole number, short of a line break, may part masked ones.
+test "a card number shows as much in groups as it does in one piece" (stack: Stack, seed: u64) {
+  var rng = random.new(seed), markers = Markers(seed.le_bytes())
+  card = plant(edit markers, 1)
+  separator = List.filled_by(1 + rng.below(3), _ => [" ", "\t", "-", "+"][rng.below(4)]).join("")
+  groups = [card[..4], "****", "****", card[12..]]
+  for shown in [groups[..], groups[1..], groups[..3]] {
+    counts = ["", separator].map(gap => {
+      text = ";{shown.join(gap)};"
+      carrier = hide(text, stack, edit rng, List.filled_by(text.size, at => at))
+      only(search_log(markers, carrier.bytes, stack.size)).shown
+    })
+
+    expect counts[0] == counts[1]
+  }
+}
+
 // The search cuts long output into blocks of a little over 8 KB.
 test "a value is found at every place around the end of a block" {
   var rng = random.new(1), markers = Markers("seed")
