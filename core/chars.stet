@@ -8,7 +8,7 @@ pub const ellipsis = "…"
 pub const bullets = "•●"
 
 // What programs put between the groups of a card number. A form turns a space into a plus.
-pub const separators = ascii_set(" -+")
+pub const separators = ascii_set(" \t-+")
 
 pub const line_breaks = ascii_set("\r\n")
 pub const blanks = ascii_set(" \t\r\n")
