@@ -119,6 +119,13 @@ test "the ends of a very long mask are found apart" {
   expect search_log(markers, text).map(it => (it.start, it.shown)) == [(0, 4), (104, 4)]
 }
 
+test "a masked value is found after a % that isn't an escape's" {
+  var markers = Markers("seed")
+  card = markers.card_number("card")
+  (rest, shown) = each(("****", 4), ("********{card[12..]}", 8))
+  expect only(search_log(markers, "WHERE number LIKE '%{card[..4]}{rest}'")).shown == shown
+}
+
 test "the digits of an escaped mask aren't taken for the value's start" {
   var markers = Markers("seed")
   token = markers.token("token", prefix: each("A", "2A"))
