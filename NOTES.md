@@ -37,8 +37,9 @@
   many characters as it hides, and not three. That passes over "*** 1024 ***".
 - Pieces are separate findings, each judged by itself, if they're parted by other text, such as
   "[REDACTED]", or by a mask of more than twice the value's size.
-- A finding can only start in the digits of an escape if that's the value's first character. What
-  follows a `%` at the end of a line, as in "100%", only counts as such digits in a percent decoding.
+- A finding can only start in the digits of an escape if that's the value's first character, and its
+  first piece is long enough for a masked value. What follows a `%` at the end of a line, as in
+  "100%", only counts as such digits in a percent decoding.
 - A line break in a mask, or between a mask and a piece, parts them.
 - A card number's groups may be parted by any run of blanks, `-` and `+`.
 - A part that reads the same as what any marker of the set may show isn't flagged. A whole value is.
