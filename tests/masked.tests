@@ -103,6 +103,17 @@ test "a letter that happens to be the value's first doesn't make an allowed frag
   expect search_log(markers, "{password[..1]}****{password[12..]}").is_empty()
 }
 
+test "a number beside a card that's masked as allowed isn't taken for the card's middle" {
+  (policy, log) = each(
+    (Policy { allow_last: 4 }, "order 347524 ****4351"),
+    (Policy { allow_first: 6 }, "card 410894********** 24820 cents"),
+  )
+
+  var markers = Markers("seed")
+  expect markers.card_number("card", policy) == "4108947524824351"
+  expect search_log(markers, log).is_empty()
+}
+
 test "masks are read through encodings" {
   var markers = Markers("seed")
   password = markers.password("password")
