@@ -108,6 +108,34 @@ test "allowed fragments aren't flagged, bare or masked, under any encodings" (
   }
 }
 
+// The text is a part of the value, as a number in a log now and then is by chance.
+test "showing an allowed fragment never makes a leak of the text beyond its mask" (
+  allowed: Count,
+  seed: u64,
+) {
+  var rng = random.new(seed), markers = Markers(seed.le_bytes())
+  is_head = rng.chance(0.5)
+  policy = if is_head { Policy { allow_first: allowed } } else { Policy { allow_last: allowed } }
+  value = plant(edit markers, rng.below(2), policy)
+  (secret, fragment) = if is_head {
+    (value[allowed..], value[..allowed])
+  } else {
+    (value[..16 - allowed], value[16 - allowed..])
+  }
+
+  mask = some_mask(secret.size, edit rng)
+  from = rng.below(secret.size)
+  for to in from + 1..=secret.size {
+    are_clean = [copy fragment, "*".repeat(allowed)].map(shown => {
+      parts = [shown, mask, " ", copy secret[from..to]]
+      search_log(markers, if is_head { parts.join("") } else { parts.reversed().join("") }, 0)
+        .is_empty()
+    })
+
+    expect are_clean[0] or not are_clean[1]
+  }
+}
+
 test "a masked value is found under any encodings, and each piece is where it's said to be" (
   stack: Stack,
   first: Count,
