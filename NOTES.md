@@ -35,6 +35,8 @@
 - A masked value that ends in dots needs one more character to show, since "order 4111..." is common.
 - A piece from the middle, between two masks, needs two more, unless the second mask has just as
   many characters as it hides, and not three. That passes over "*** 1024 ***".
+- A piece that's allowed only counts toward those sizes if masks account for all the rest of the
+  value. So in "order 347524 ****4351" the order number is judged by itself.
 - Pieces are separate findings, each judged by itself, if they're parted by other text, such as
   "[REDACTED]", or by a mask of more than twice the value's size.
 - A finding can only start in the digits of an escape if that's the value's first character, and its
