@@ -214,6 +214,14 @@ test "one marker's allowed mask isn't flagged for showing the ends of another" {
   expect search_log(markers, "a{password[..2]}****{password[14..]}b").is_empty()
 }
 
+test "two markers' allowed fragments aren't flagged for showing the ends of a third" {
+  var markers = Markers("seed 12953")
+  cards = ["first", "second"].map(name => markers.card_number(name, Policy { allow_last: 4 }))
+  expect markers.card_number("strict") == "4906963008188498"
+  log = cards.map(card => "****{card[12..]}").join(" ")
+  expect log == "****2849 ****9834" and search_log(markers, log).is_empty()
+}
+
 test "a piece that another marker may show doesn't count toward a masked value" {
   var markers = Markers("seed")
   password = markers.password("password")
