@@ -11,8 +11,10 @@ pub type Frame =
   | open
 
 pub fn is_leak(runs: [Run], frame: Frame, marker: Marker, all_markers: [Marker]) -> Bool {
+  proved require every run in runs { 0 <= run.from < run.to <= marker.value.size }
+
   // What's allowed is never a leak, and the whole value always is.
-  claim if result { runs.any(run => marker.has_secret_in(run.from, run.to)) }
+  claim if result { sighting.give_away(runs, marker, all_markers) }
   claim if runs is [run] and run.from == 0 and run.to == marker.value.size { result }
 
   if not runs.any(run => shows_secret(run, marker)) { return false }

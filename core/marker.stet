@@ -127,6 +127,15 @@ pub fn Marker.starts_group(self, index: Int) -> Bool { @is_grouped and index % 4
 
 // Whether some text is part of a fragment that this marker may show.
 pub fn Marker.allows(self, text: [u8]) -> Bool {
+  claim if @may_show(text) { result }
+
+  prove every at in 0..@value.size - text.size + 1 {
+    if @value.bytes[at..at + text.size] == text and not @has_secret_in(at, at + text.size) {
+      appears_at(@value.bytes[..@secret_start], text, min(at, @secret_start))
+        or appears_at(@value.bytes[@secret_end..], text, at - @secret_end)
+    }
+  }
+
   @value.bytes[..@secret_start].contains(text) or @value.bytes[@secret_end..].contains(text)
 }
 
@@ -138,4 +147,17 @@ pub fn Marker.least_leak_size(self) -> Int {
 // Whether any of the characters from `from` up to `to` is one that mustn't show.
 pub spec fn Marker.has_secret_in(self, from: Int, to: Int) -> Bool {
   from < to and from < @secret_end and to > @secret_start
+}
+
+// Whether the text is somewhere in this marker that has no such character.
+pub spec fn Marker.may_show(self, text: [u8]) -> Bool {
+  any at in 0..@value.size - text.size + 1 {
+    @value.bytes[at..at + text.size] == text and not @has_secret_in(at, at + text.size)
+  }
+}
+
+// Whether the characters from `from` up to `to` spell something that no marker of a set may show.
+pub spec fn Marker.is_forbidden(self, from: Int, to: Int, markers: [Marker]) -> Bool {
+  0 <= from < to <= @value.size
+    and every other in markers { not other.may_show(@value.bytes[from..to]) }
 }

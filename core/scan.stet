@@ -132,7 +132,7 @@ fn Scanner.follow(
 
   var runs = List<Run>(), leaked = 0
   loop {
-    invariant leaked == 0 or runs[..leaked].any(it => marker.has_secret_in(it.from, it.to))
+    invariant leaked == 0 or sighting.give_away(runs[..leaked], marker, @markers)
     invariant leaked <= runs.size and sighting.are_in_order(runs + [run])
     invariant run.is_plain_in(layer, marker) and every it in runs { it.is_plain_in(layer, marker) }
 
