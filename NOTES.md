@@ -44,7 +44,8 @@
   "100%", only counts as such digits in a percent decoding.
 - A line break in a mask, or between a mask and a piece, parts them.
 - A card number's groups may be parted by any run of blanks, `-` and `+`.
-- A part that reads the same as what any marker of the set may show isn't flagged. A whole value is.
+- A part isn't flagged if each of its pieces reads the same as something that a marker of the set may
+  show. So with many allowed fragments, pieces of a digit or two can be excused. A whole value isn't.
 - `allow_first` counts a token's prefix. The prefix counts in `shown`, but not toward the size that a
   piece needs.
 - A `report_from` below the size for a masked value lowers that size too.
