@@ -33,6 +33,20 @@ test "one digit more than is allowed is a leak" {
   expect findings.map(it => it.visible) == if (first, last) == (6, 4) { [] } else { [masked] }
 }
 
+test "one character more than a token's prefix is a leak, beside its allowed end" {
+  var markers = Markers("seed")
+  token = markers.token("token", Policy { allow_last: 4 }, prefix: "sk_test_")
+  extra = each(0, 1, 2)
+  findings = search_log(markers, "{token[..8 + extra]}****{token.last_bytes(4)}")
+  expect findings.map(it => it.shown) == if extra == 0 { [] } else { [12 + extra] }
+}
+
+test "one character more than is allowed at each end is a leak" {
+  var markers = Markers("seed")
+  password = markers.password("password", Policy { allow_first: 1, allow_last: 1 })
+  expect only(search_log(markers, "{password[..2]}************{password[14..]}")).shown == 4
+}
+
 test "allowed fragments that spell a longer end of the value are only a leak beside a mask" {
   var markers = Markers(u64(17185950693763414508).le_bytes())
   policy = Policy { allow_first: 3, allow_last: 3 }

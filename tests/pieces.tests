@@ -46,6 +46,12 @@ test "text that happens to continue an allowed fragment isn't flagged until it's
   expect only(search_log(markers, card[..12])).shown == 12
 }
 
+test "a piece that runs from one allowed fragment into the other is a leak" {
+  var markers = Markers("seed")
+  card = markers.card_number("card", Policy { allow_first: 8, allow_last: 6 })
+  expect only(search_log(markers, card[..15])).shown == 15
+}
+
 test "a token's prefix doesn't count toward a piece, and may always show" {
   var markers = Markers("seed")
   token = markers.token("token", prefix: "sk_test_")
