@@ -47,7 +47,10 @@
 - A part isn't flagged if each of its pieces reads the same as something that a marker of the set may
   show. So with many allowed fragments, pieces of a digit or two can be excused. A whole value isn't.
 - `allow_first` counts a token's prefix. The prefix counts in `shown`, but not toward the size that a
-  piece needs.
+  piece needs. So `sk_test_H****` could be any key of its kind, and isn't flagged, but
+  `sk_test_H****eWUy` is, even if its last four are allowed.
+- In a piece that runs from one allowed fragment into the other, the end that shows less counts as
+  more than is allowed.
 - A `report_from` below the size for a masked value lowers that size too.
 - Values are visible ASCII, and `* x X # . - +` are never drawn, so they can't be taken for masks or
   separators.
