@@ -138,6 +138,12 @@ test "an escape between an allowed fragment and its mask isn't taken for one mor
   expect search_log(markers, `x-=\"***\%35%5Cu5`).is_empty()
 }
 
+test "an escape's digit isn't taken for one more character of a start that repeats itself" {
+  var markers = Markers("seed 869")
+  expect markers.card_number("card", Policy { allow_first: 4 }).starts_with("44444")
+  expect search_log(markers, "%244444****").is_empty()
+}
+
 test "masks are read through encodings" {
   var markers = Markers("seed")
   password = markers.password("password")
