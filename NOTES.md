@@ -39,9 +39,11 @@
   value. So in "order 347524 ****4351" the order number is judged by itself.
 - Pieces are separate findings, each judged by itself, if they're parted by other text, such as
   "[REDACTED]", or by a mask of more than twice the value's size.
-- A finding can only start in the digits of an escape if that's the value's first character, and its
-  first piece is long enough for a masked value. What follows a `%` at the end of a line, as in
-  "100%", only counts as such digits in a percent decoding.
+- A finding can only start in the digits of an escape if that's the value's first character. A mask
+  after it only counts if that piece shows 3 characters or 4 digits more than is allowed. What follows
+  a `%` at the end of a line, as in "100%", only counts as such digits in a percent decoding.
+- One character too many against a mask isn't flagged in a piece that has a `%` or a `\`, since an
+  escaped fragment can look just like that.
 - A line break in a mask, or between a mask and a piece, parts them.
 - A card number's groups may be parted by any run of blanks, `-` and `+`.
 - A part isn't flagged if each of its pieces reads the same as something that a marker of the set may

@@ -33,7 +33,10 @@ pub fn is_leak(runs: [Run], frame: Frame, marker: Marker, all_markers: [Marker])
   if runs.sum(run => secret_size(run, marker, all_markers)) >= marker.telling_size { return true }
 
   // But it can't get between a fragment and its mask, so there one character too many is a leak.
-  overlong = runs.filter(run => secret_size(run, marker, all_markers) > 0)
+  overlong = runs.filter(run => {
+    secret_size(run, marker, all_markers) > 0 and not may_hold_escape(run, marker)
+  })
+
   frame is not :open and overlong.sum(run => run.size()) >= marker.telling_size
 }
 
@@ -61,6 +64,11 @@ fn secret_size(run: Run, marker: Marker, all_markers: [Marker]) -> Int {
   before = max(marker.secret_start - run.from, 0)
   after = max(run.to - marker.secret_end, 0)
   run.size() - max(before, after)
+}
+
+// An escape that's been left on makes a fragment longer, and can put it right against its mask.
+fn may_hold_escape(run: Run, marker: Marker) -> Bool {
+  marker.value.bytes[run.from..run.to].any(byte => byte is '%' | '\\')
 }
 
 fn shows_secret(run: Run, marker: Marker) -> Bool {
