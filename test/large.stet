@@ -16,6 +16,7 @@ type Load =
   | nested_percent
   | stars
   | blank_lines
+  | escaped_blanks
   | repeated_base64
 
 fn piece_of(load: Load, edit rng: Rng) -> List<u8> {
@@ -38,6 +39,7 @@ fn piece_of(load: Load, edit rng: Rng) -> List<u8> {
     :nested_percent => concat(["%252525{id}"])
     :stars => concat(["*".repeat(100)])
     :blank_lines => concat(["\n".repeat(100)])
+    :escaped_blanks => concat(["%20".repeat(100)])
     :repeated_base64 => concat(["V".repeat(100)])
   }
 }
@@ -68,7 +70,7 @@ fn main() -> u8 {
     output.write("log", codec.hex(codec.base64(password.percent_encode())))
     start = Clock.monotonic()
     findings = markers.search(output)
-    Console.print("{load.name.pad_end(16)} {Clock.monotonic() - start}")
+    if not is_quick(load.name, Clock.monotonic() - start, kilobytes) { return 1 }
     if findings is not [found] or not found.is_complete() or found.start != size {
       Log.line("expected just the planted leak, but got {findings}")
       return 1
@@ -87,6 +89,15 @@ fn is_every_leak_found(markers: Markers, password: Str, count: Int) -> Bool {
 
   start = Clock.monotonic()
   findings = markers.search(output)
-  Console.print("{"all_leaks".pad_end(16)} {Clock.monotonic() - start}")
+  if not is_quick("all_leaks", Clock.monotonic() - start, count * 20 / 1000) { return false }
   findings.map(it => (it.line, Int(it.start))) == List.filled_by(count, at => (at + 1, at * 20 + 3))
+}
+
+// Prints a search's time. The limit is many times what any of them takes, even on a slow machine.
+fn is_quick(name: Str, time: Duration, kilobytes: Int) -> Bool {
+  Console.print("{name.pad_end(16)} {time}")
+  if time <= 20ms * max(kilobytes, 100) { return true }
+
+  Log.line("{name} took far too long")
+  false
 }
