@@ -1,0 +1,43 @@
+// Checks that a search's time grows no faster than the output, when that's one thing over and over.
+
+import canary { Markers, Output }
+import codec
+
+// Each character that has a meaning to a search, a few that have none, and mixed gaps.
+const units = " |\t|\n|\r\n|-|+|,|:| -,|*|.|…|%|\\|=|0|4|A"
+
+fn each_byte(text: Str, prefix: Str) -> Text {
+  text.bytes.map(byte => prefix + codec.hex([byte])).join("")
+}
+
+fn forms_of(unit: Str) -> List<Text> {
+  quoted = unit.replace(`\`, `\\`).replace("\n", `\n`).replace("\r", `\r`).replace("\t", `\t`)
+  escaped = ["%", "%25", `\x`, `\u00`].map(prefix => each_byte(unit, prefix))
+  escaped + [Text(unit), quoted.replace(`\`, `\\`), quoted, codec.hex(unit), codec.base64(unit)]
+}
+
+fn time_of(markers: Markers, text: Str) -> Duration {
+  var output = Output()
+  output.write("log", text)
+  start = Clock.monotonic()
+  _ = markers.search(output)
+  Clock.monotonic() - start
+}
+
+// Four times the text would take 16 times as long if the time were quadratic. The extra second is
+// for a busy machine.
+fn is_linear(markers: Markers, unit: Str) -> Bool {
+  (short, long) = (time_of(markers, unit.repeat(15_000)), time_of(markers, unit.repeat(60_000)))
+  if long <= short * 8 + 1s { return true }
+
+  Log.line("{unit} took {short}, and then {long} for four times as much")
+  false
+}
+
+fn main() -> u8 {
+  var markers = Markers("bench")
+  _ = markers.password("password")
+  _ = markers.card_number("card")
+  forms = units.split('|').list().flat_map(unit => forms_of(unit))
+  if forms.all(form => is_linear(markers, form)) { 0 } else { 1 }
+}
