@@ -19,6 +19,7 @@ fn forms_of(unit: Str) -> List<Text> {
 fn time_of(markers: Markers, text: Str) -> Duration {
   var output = Output()
   output.write("log", text)
+  output.write("log", "41".repeat(20))  // Any reading can go on into this.
   start = Clock.monotonic()
   _ = markers.search(output)
   Clock.monotonic() - start
@@ -27,8 +28,8 @@ fn time_of(markers: Markers, text: Str) -> Duration {
 // Four times the text would take 16 times as long if the time were quadratic. The extra second is
 // for a busy machine.
 fn is_linear(markers: Markers, unit: Str) -> Bool {
-  (short, long) = (time_of(markers, unit.repeat(15_000)), time_of(markers, unit.repeat(60_000)))
-  if long <= short * 8 + 1s { return true }
+  (short, long) = (time_of(markers, unit.repeat(25_000)), time_of(markers, unit.repeat(100_000)))
+  if long <= short * 6 + 1s { return true }
 
   Log.line("{unit} took {short}, and then {long} for four times as much")
   false
