@@ -16,6 +16,14 @@ pub const blanks = ascii_set(" \t\r\n")
 // A line can be wrapped anywhere among the separators.
 pub const group_gaps = ascii_set_where(byte => separators.has(byte) or blanks.has(byte))
 
+// What dumps put between bytes, as in "61 62", "61:62" and "0x61, 0x62". A form's space is a plus.
+pub const hex_gaps = ascii_set_where(byte => group_gaps.has(byte) or byte is ':' | ',')
+
+// Each kind of gap takes in the one before it: blanks, then those of groups, then those of hex.
+pub fn narrowest_gap(byte: u8) -> AsciiSet {
+  if blanks.has(byte) { blanks } else if group_gaps.has(byte) { group_gaps } else { hex_gaps }
+}
+
 // Every character that an encoding, a separator or a wrapped line can be made of.
 pub const syntax = ascii_set_where(byte => {
   byte.is_letter() or byte.is_digit() or blanks.has(byte) or `+/-_=:,%\{}`.bytes.has(byte)

@@ -216,7 +216,7 @@ inline fn is_long_enough(
   true
 }
 
-// The nodes are in the order of their sources, so the one that follows each is a short way ahead.
+// The nodes are in the order of their sources, so the one that follows each is somewhere ahead.
 inline fn link(edit nodes: [Node], outer: Layer, encoding: Encoding) {
   proved require are_unlinked(nodes, outer, encoding)
   claim are_linked_up_to(nodes.size, nodes, old nodes, outer, encoding)
@@ -225,7 +225,7 @@ inline fn link(edit nodes: [Node], outer: Layer, encoding: Encoding) {
     invariant are_linked_up_to(at, nodes, old nodes, outer, encoding)
 
     token = token_of(nodes[at], outer, encoding)
-    for ahead in at + 1..nodes.size {
+    for ahead in search_start(nodes, at, token.next)..nodes.size {
       invariant every passed in 1..ahead {
         place_of(nodes[passed]) != token.next * 3 + token.next_phase
       }
@@ -237,6 +237,14 @@ inline fn link(edit nodes: [Node], outer: Layer, encoding: Encoding) {
       }
     }
   }
+}
+
+// Where to start looking for the nodes from a later source. They're close by, unless a gap is long.
+inline fn search_start(nodes: [Node], at: Int, source: Int) -> Int {
+  claim result == at + 1 or (at < result <= nodes.size and nodes[result - 1].source < source)
+
+  if source - nodes[at].source <= 64 { return at + 1 }
+  at + 1 + nodes[at + 1..].partition_point(node => node.source < source)
 }
 
 // Reads a decoded node's token again, which costs less than keeping one for every node.

@@ -48,15 +48,12 @@ fn literal(layer: Layer, at: Int, phase: Phase) -> Token? {
   }
 }
 
-// What dumps put between bytes, as in "61 62", "61:62" and "0x61, 0x62". A form's space is a plus.
-const hex_gaps = ascii_set(" \t\r\n:,-+")
-
 inline fn read_hex(layer: Layer, at: Int) -> Token? {
   high = try layer.byte(at).to_digit(16)
   last = layer.next_unwrapped(at)
   low = try layer.byte(last).to_digit(16)
 
-  var next = layer.skip(layer.next(last), hex_gaps)
+  var next = layer.skip(layer.next(last), chars.hex_gaps)
   if layer.byte(next) == '0' and layer.byte(layer.next_unwrapped(next)) is 'x' | 'X' {
     next = layer.next_unwrapped(layer.next_unwrapped(next))
   }

@@ -38,8 +38,11 @@ pub fn Node.is_inside_escape(self) -> Bool { @inside is not :nothing | :unsure }
 // Every reading ends at this node. It leads to itself, and its byte matches nothing.
 pub const dead_end = 0
 
-pub type Layer { pub readonly nodes: List<Node> }
+// Many readings can join one long gap, as in %20%20%20, so each node in a gap has a leap to its
+// end.
+pub type Layer { pub readonly nodes: List<Node>, leaps: List<u32> }
   claim are_linked(@nodes)
+  claim have_leaps_from(0, @nodes, @leaps)
 
 // The nodes of an empty layer, which has only the dead end.
 pub fn no_nodes() -> List<Node> { [Node { byte: 0, source: 0 }] }
@@ -54,7 +57,27 @@ pub spec fn are_linked(nodes: [Node]) -> Bool {
 pub fn Layer.new(take nodes: List<Node> = no_nodes()) -> Layer {
   proved require are_linked(nodes)
 
-  Layer { nodes }
+  var leaps = List.filled(nodes.size, u32(dead_end))
+  for at in reverse 1..nodes.size {
+    invariant have_leaps_from(at, nodes, leaps)
+
+    if chars.hex_gaps.has(nodes[at].byte) { leaps[at] = u32(gap_end(nodes, leaps, at)) }
+  }
+
+  Layer { nodes, leaps }
+}
+
+// Where the narrowest kind of gap that a node can be in ends, given the leaps of the later nodes.
+fn gap_end(nodes: [Node], leaps: [u32], at: Int) -> Int {
+  gap = chars.narrowest_gap(nodes[at].byte)
+  next = if nodes[at].step == 0 { dead_end } else { at + nodes[at].step }
+
+  // Each leap lands on a wider kind of gap, or past them all, and there are three kinds.
+  leap(nodes, leaps, leap(nodes, leaps, leap(nodes, leaps, next, gap), gap), gap)
+}
+
+fn leap(nodes: [Node], leaps: [u32], at: Int, gap: AsciiSet) -> Int {
+  if gap.has(nodes[at].byte) { leaps[at] } else { at }
 }
 
 pub fn Layer.is_empty(self) -> Bool { @nodes.size == 1 }
@@ -66,9 +89,9 @@ pub fn Layer.next(self, at: Int) -> Int {
   if step == 0 { dead_end } else { at + step }
 }
 
-// The first node from `at` on whose byte isn't in the set.
+// The first node from `at` on whose byte isn't in the set, which is one of the kinds of gap.
 pub fn Layer.skip(self, at: Int, set: AsciiSet) -> Int {
-  proved require not set.has(0)
+  proved require is_gap(set)
   claim result == @skipped(at, set)
 
   var node = at
@@ -76,7 +99,8 @@ pub fn Layer.skip(self, at: Int, set: AsciiSet) -> Int {
     invariant @skipped(node, set) == @skipped(at, set)
     decreases if node == dead_end { 0 } else { @nodes.size - node }
 
-    node = @next(node)
+    proof leap_is_in_gap(self, node, set)
+    node = @leaps[node]
   }
 
   node

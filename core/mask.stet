@@ -48,4 +48,8 @@ fn read_symbol(layer: Layer, at: Int) -> Mask? {
 }
 
 // The next node that isn't a separator.
-pub fn next_after(layer: Layer, at: Int) -> Int { layer.skip(layer.next(at), chars.separators) }
+pub fn next_after(layer: Layer, at: Int) -> Int {
+  var next = layer.next(at)
+  while chars.separators.has(layer.byte(next)) { next = layer.next(next) }
+  next
+}

@@ -184,7 +184,7 @@ pub proof fn joint_is_crossed(
 
 spec fn next_hex(layer: Layer, last: Int) -> Int {
   if not (0 <= last < layer.nodes.size) { return dead_end }
-  zero = layer.skipped(layer.next(last), hex_gaps)
+  zero = layer.skipped(layer.next(last), chars.hex_gaps)
   if layer.byte(zero) == '0' and layer.byte(layer.hop(zero)) is 'x' | 'X' {
     layer.hops(zero, 2)
   } else {
@@ -202,7 +202,7 @@ proof fn hex_joint_is_crossed(layer: Layer, last: Int, next: Int) {
     == (layer.leads(last, next) and any end in 1..joint.size { forms.is_hex_joint(joint, end) })
 
   if next_hex(layer, last) == next {
-    zero = layer.skipped(layer.next(last), hex_gaps)
+    zero = layer.skipped(layer.next(last), chars.hex_gaps)
     if zero != next { hops_are_unwrapped(layer, zero, 2) }
     join(layer, last, zero, next)
     prove layer.text(last, zero)[1..] == layer.text(layer.next(last), zero)
@@ -216,6 +216,6 @@ proof fn hex_joint_is_crossed(layer: Layer, last: Int, next: Int) {
     join(layer, last, zero, next)
     prove layer.text(last, zero)[1..] == layer.text(layer.next(last), zero)
     hops_unwrap(layer, zero, next)
-    skips_to(layer, layer.next(last), zero, hex_gaps)
+    skips_to(layer, layer.next(last), zero, chars.hex_gaps)
   }
 }

@@ -69,6 +69,36 @@ pub spec fn Layer.skipped(self, at: Int, set: AsciiSet) -> Int {
   if @next(at) == dead_end { dead_end } else { @skipped(@next(at), set) }
 }
 
+pub spec fn is_gap(set: AsciiSet) -> Bool {
+  set == chars.blanks or set == chars.group_gaps or set == chars.hex_gaps
+}
+
+// Whether every leap goes forward, and those from one node on are as `gap_end` works them out.
+spec fn have_leaps_from(first: Int, nodes: [Node], leaps: [u32]) -> Bool {
+  are_linked(nodes)
+    and leaps.size == nodes.size
+    and (every at, end in leaps { end == dead_end or at < end < nodes.size })
+    and every at in max(first, 0)..nodes.size {
+      if chars.hex_gaps.has(nodes[at].byte) { leaps[at] == gap_end(nodes, leaps, at) }
+    }
+}
+
+// A leap passes over nothing but the gap that it starts in.
+proof fn leap_is_in_gap(layer: Layer, at: Int, set: AsciiSet) {
+  require is_gap(set), 0 <= at < layer.nodes.size, set.has(layer.byte(at))
+
+  claim layer.skipped(layer.leaps[at], set) == layer.skipped(at, set)
+  decreases layer.nodes.size - at
+
+  gap = chars.narrowest_gap(layer.byte(at))
+  first = layer.next(at)
+  second = leap(layer.nodes, layer.leaps, first, gap)
+  third = leap(layer.nodes, layer.leaps, second, gap)
+  if gap.has(layer.byte(first)) { leap_is_in_gap(layer, first, set) }
+  if gap.has(layer.byte(second)) { leap_is_in_gap(layer, second, set) }
+  if gap.has(layer.byte(third)) { leap_is_in_gap(layer, third, set) }
+}
+
 pub proof fn skips_to(layer: Layer, first: Int, last: Int, set: AsciiSet) {
   require layer.leads(first, last), not set.has(layer.byte(last))
   require every index in 0..layer.text(first, last).size - 1 {
