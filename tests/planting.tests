@@ -1,6 +1,6 @@
 import canary { Markers, Policy }
 import codec
-import ./helpers { search_log }
+import ./helpers { only, search_log }
 
 test "the same random bytes give the same values, in any order" (random_bytes: List<u8>) {
   var one = Markers(random_bytes), other = Markers(random_bytes)
@@ -91,6 +91,12 @@ test "a refusal says what's wrong" {
     "a value with under 6 random characters could show up by chance",
     "the policy allows the whole value to show",
   ]
+}
+
+test "a token whose prefix is thousands of one letter is found in good time" {
+  var markers = Markers("seed")
+  token = markers.token("token", prefix: "A".repeat(3000))
+  expect only(search_log(markers, token)).is_complete()
 }
 
 // A prefix of thousands of one letter matches itself everywhere, and takes minutes to search for.
