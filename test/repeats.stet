@@ -1,4 +1,5 @@
-// Checks that a search's time grows no faster than the output, when that's one thing over and over.
+// Checks that a search stays quick when the output, or a token's prefix, is one thing over and
+// over.
 
 import canary { Markers, Output }
 import codec
@@ -35,10 +36,26 @@ fn is_linear(markers: Markers, unit: Str) -> Bool {
   false
 }
 
+// A prefix like this matches itself at every place, and on both sides of a mask.
+fn is_quick_as_prefix(unit: Str) -> Bool {
+  var markers = Markers("bench")
+  prefix = unit.repeat(1000)
+  token = markers.token("token", prefix: prefix) catch :not_visible_ascii { return true }
+  time = time_of(markers, "{token};{prefix}***{token}")
+  if time <= 4s { return true }
+
+  Log.line("a prefix of {unit} took {time}")
+  false
+}
+
 fn main() -> u8 {
   var markers = Markers("bench")
   _ = markers.password("password")
   _ = markers.card_number("card")
-  forms = units.split('|').list().flat_map(unit => forms_of(unit))
-  if forms.all(form => is_linear(markers, form)) { 0 } else { 1 }
+  for unit in units.split('|') {
+    if not forms_of(unit).all(form => is_linear(markers, form)) { return 1 }
+    if not is_quick_as_prefix(unit) { return 1 }
+  }
+
+  0
 }

@@ -99,11 +99,8 @@ test "a token whose prefix is thousands of one letter is found in good time" {
   expect only(search_log(markers, token)).is_complete()
 }
 
-// A prefix of thousands of one letter matches itself everywhere, and takes minutes to search for.
-type Prefix = Text where it.size <= 100
-
 test "any prefix, alphabet and size is refused, or gives a value that's found" (
-  prefix: Prefix,
+  prefix: Text,
   alphabet: Text,
   size: u8,
   policy: Policy,
