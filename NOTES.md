@@ -51,6 +51,7 @@
 - `allow_first` counts a token's prefix. The prefix counts in `shown`, but not toward the size that a
   piece needs. So `sk_test_H****` could be any key of its kind, and isn't flagged, but
   `sk_test_H****eWUy` is, even if its last four are allowed.
+- A piece that starts inside a prefix of over 64 characters is only read from the prefix's end.
 - In a piece that runs from one allowed fragment into the other, the end that shows less counts as
   more than is allowed.
 - A `report_from` below the size for a masked value lowers that size too.

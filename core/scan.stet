@@ -44,6 +44,7 @@ pub fn Scanner.new(markers: [Marker]) -> Scanner {
     for from, byte in marker.value.bytes {
       invariant from == 0 or starts[marker.value[0]].any(start => start.begins(index, marker))
 
+      if not marker.starts_piece(from) { continue }
       second = if marker.telling_size > 1 { marker.value.get(from + 1) } else { none }
       starts[byte].push(Start { marker: index, from, second })
     }
@@ -207,7 +208,7 @@ fn resume(layer: Layer, crossed: Mask, marker: Marker, hidden_from: Int) -> Run?
 
   var best: Run? = none, best_rank = (0, false, false)
   for from in hidden_from..marker.value.size {
-    if marker.value[from] != layer.byte(crossed.next) { continue }
+    if not marker.starts_piece(from) or marker.value[from] != layer.byte(crossed.next) { continue }
 
     run = read_run(layer, crossed.next, marker, from)
     hidden = from - hidden_from

@@ -59,6 +59,13 @@ test "a token's prefix doesn't count toward a piece, and may always show" {
   expect only(search_log(markers, token[..14])).shown == 14
 }
 
+test "a piece that starts inside a very long prefix is counted from the prefix's end" {
+  (size, shown) = each((64, 16), (65, 6))
+  var markers = Markers("seed")
+  token = markers.token("token", prefix: "_".repeat(size))
+  expect only(search_log(markers, token[size - 10..size + 6])).shown == shown
+}
+
 test "a fragment that one marker allows isn't flagged as a piece of another" {
   var markers = Markers("seed")
   password = markers.password("password")
