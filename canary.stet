@@ -43,11 +43,15 @@ pub fn Markers.new(random_bytes: [u8]) -> Markers { Markers { random_bytes, plan
 // Plants a password, which has a capital, a small letter, a digit and a symbol.
 pub fn Markers.password(edit self, name: Str, policy: Policy = Policy {}, size: Size = 16) -> Text
     fails Problem {
+  claim if succeeds { @adds(old self, name, result, policy, 0, false) }
+
   @plant(name, values.password(size), policy)
 }
 
 // Plants a card number of 16 digits, which begins with 4 and passes the Luhn check.
 pub fn Markers.card_number(edit self, name: Str, policy: Policy = Policy {}) -> Text fails Problem {
+  claim if succeeds { @adds(old self, name, result, policy, 0, true) }
+
   @plant(name, values.card_number(), policy)
 }
 
@@ -61,17 +65,34 @@ pub fn Markers.token(
   prefix: Str = "",
   alphabet: Str = letters_and_digits,
 ) -> Text fails Problem {
+  claim if succeeds { @adds(old self, name, result, policy, prefix.size, false) }
+
   @plant(name, values.token(prefix, alphabet, size), policy)
+}
+
+// Whether this is an earlier set with one more marker, which may show just what a policy says.
+spec fn Markers.adds(
+  self,
+  earlier: Markers,
+  name: Str,
+  value: Str,
+  policy: Policy,
+  prefix_size: Int,
+  is_grouped: Bool,
+) -> Bool {
+  @planted.size == earlier.planted.size + 1
+    and identical(@planted[..earlier.planted.size], earlier.planted[..])
+    and @planted.last() is some(planted)
+    and planted.name == name
+    and planted.value == value
+    and planted.secret_start == max(prefix_size, policy.allow_first)
+    and planted.secret_end == value.size - policy.allow_last
+    and planted.is_grouped == is_grouped
 }
 
 fn Markers.plant(edit self, name: Str, shape: Shape, policy: Policy) -> Text fails Problem {
   claim if succeeds {
-    @planted.size == old @planted.size + 1
-      and @planted.last() is some(planted)
-      and planted.name == name
-      and planted.value == result
-      and planted.secret_start == max(shape.prefix.size, policy.allow_first)
-      and planted.secret_end == result.size - policy.allow_last
+    @adds(old self, name, result, policy, shape.prefix.size, shape.kind is :card_number)
   }
 
   claim identical(@planted[..old @planted.size], old @planted[..])

@@ -100,6 +100,7 @@ pub fn Marker.new(name: Str, value: Str, shape: Shape, policy: Policy) -> Marker
       and result.value == value
       and result.secret_start == max(shape.prefix.size, policy.allow_first)
       and result.secret_end == value.size - policy.allow_last
+      and result.is_grouped == (shape.kind is :card_number)
   }
 
   secret_start = max(shape.prefix.size, policy.allow_first)

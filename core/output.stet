@@ -23,11 +23,22 @@ pub fn Output.write(edit self, destination: Str, bytes: [u8]) {
     other == destination or @bytes(other) == (old self).bytes(other)
   }
 
+  // Every write gets the next number, even an empty one, and the earlier ones keep theirs.
+  claim every name: Text {
+    @write_ends(name)
+      == (old self).write_ends(name)
+        + if name == destination { [(@bytes(name) else []).size] } else { [] }
+  }
+
   @streams.get_or_insert(destination, Stream {}).add(bytes)
 }
 
 // All that was written to a destination. A finding's offsets count from the start of this.
 pub fn Output.bytes(self, destination: Str) -> [u8]? { (try @streams.get(destination)).bytes }
+
+spec fn Output.write_ends(self, destination: Str) -> [Size] {
+  if @streams.get(destination) is some(stream) { stream.write_ends } else { [] }
+}
 
 // The destinations, in the order of their first writes. As a method, this would be open to users.
 pub fn streams_of(output: Output) -> read Map<Text, Stream> { output.streams }
