@@ -8,6 +8,14 @@
 - **Which wins when an allowed fragment stands beside text that happens to continue the marker?**
   The promise not to flag it wins, until the extra characters are too many to be chance. So with the
   last four allowed, `a****wxyz` isn't flagged, since that `a` could end any word.
+- **Should a number right beside a mask count as a card's first digits?** It does, since that's what
+  "4108 ****4351" looks like. But about 1 in 10,000 other numbers matches too, as in
+  "order 14108 ****4351" or "paid 41.89 ****4351", and is flagged. Asking for a word's edge there,
+  and not taking one dot for a mask, would pass more of those, and miss a leak that follows a digit.
+- **Should halves that other text parts be put together?** They aren't, and each is judged by
+  itself. So a whole card number is missed if it's cut 8 and 8 by a log line's prefix, a hex dump's
+  offsets or unpadded chunks of base64. A `report_from` of 8 finds those, with ten times the chance
+  matches.
 - **Can a fragment be allowed in one destination and not in another?** No, a policy belongs to its
   marker. A test can filter the findings by destination.
 - **Is a line break just after a backslash a wrapped escape, or a shell's continued line?** It can't
@@ -40,14 +48,17 @@
 - Pieces are separate findings, each judged by itself, if they're parted by other text, such as
   "[REDACTED]", or by a mask of more than twice the value's size.
 - A finding can only start in the digits of an escape if that's the value's first character. A mask
-  after it only counts if that piece shows 3 characters or 4 digits more than is allowed. What follows
-  a `%` at the end of a line, as in "100%", only counts as such digits in a percent decoding.
+  after it only counts if that piece shows 3 characters or 4 digits more than is allowed. What
+  follows a `%` at the end of a line, as in "100%", only counts as such digits in a percent
+  decoding.
 - One character too many against a mask isn't flagged in a piece that has a `%` or a `\`, since an
   escaped fragment can look just like that.
+- A dot just after a mask is part of it, even if it ends a sentence.
 - A line break in a mask, or between a mask and a piece, parts them.
 - A card number's groups may be parted by any run of blanks, `-` and `+`.
-- A part isn't flagged if each of its pieces reads the same as something that a marker of the set may
-  show. So with many allowed fragments, pieces of a digit or two can be excused. A whole value isn't.
+- A part isn't flagged if each of its pieces reads the same as something that a marker of the set
+  may show. So with many allowed fragments, pieces of a digit or two can be excused. A whole value
+  isn't.
 - `allow_first` counts a token's prefix. The prefix counts in `shown`, but not toward the size that a
   piece needs. So `sk_test_H****` could be any key of its kind, and isn't flagged, but
   `sk_test_H****eWUy` is, even if its last four are allowed.

@@ -38,8 +38,7 @@ pub fn Node.is_inside_escape(self) -> Bool { @inside is not :nothing | :unsure }
 // Every reading ends at this node. It leads to itself, and its byte matches nothing.
 pub const dead_end = 0
 
-// Many readings can join one long gap, as in %20%20%20, so each node in a gap has a leap to its
-// end.
+// Many readings can join one long gap, as in %20%20%20, so its nodes each have a leap to its end.
 pub type Layer { pub readonly nodes: List<Node>, leaps: List<u32> }
   claim are_linked(@nodes)
   claim have_leaps_from(0, @nodes, @leaps)

@@ -128,8 +128,7 @@ fn Scanner.follow(
   var run = read_run(layer, first, marker, start.from)
   if not is_start_closed and run.size() < marker.telling_size { return none }
 
-  // A value's start counts even in an escape, if the escape's digits can't be why it shows too
-  // much.
+  // A value's start counts even in an escape, if it shows more than stray digits could explain.
   has_start =
     is_start_closed or (start.from == 0 and run.to >= marker.secret_start + marker.telling_size)
 

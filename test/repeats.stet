@@ -1,5 +1,4 @@
-// Checks that a search stays quick when the output, or a token's prefix, is one thing over and
-// over.
+// Checks that a search stays quick when the output, or a token's prefix, is one thing repeated.
 
 import canary { Markers, Output }
 import codec
