@@ -55,6 +55,7 @@ pub spec fn are_linked(nodes: [Node]) -> Bool {
 
 pub fn Layer.new(take nodes: List<Node> = no_nodes()) -> Layer {
   proved require are_linked(nodes)
+  claim identical(result.nodes, old nodes)
 
   var leaps = List.filled(nodes.size, u32(dead_end))
   for at in reverse 1..nodes.size {
