@@ -222,6 +222,7 @@ inline fn link(edit nodes: [Node], outer: Layer, encoding: Encoding) {
   claim are_linked_up_to(nodes.size, nodes, old nodes, outer, encoding)
 
   for at in 1..nodes.size {
+    // The nodes before this one have their steps, and nothing else has changed.
     invariant are_linked_up_to(at, nodes, old nodes, outer, encoding)
 
     token = token_of(nodes[at], outer, encoding)

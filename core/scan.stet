@@ -135,6 +135,8 @@ fn Scanner.follow(
   var runs = List<Run>(), leaked = 0
   loop {
     invariant leaked == 0 or sighting.give_away(runs[..leaked], marker, @markers)
+
+    // Each run comes after the last one in the value, and is really in the layer.
     invariant leaked <= runs.size and sighting.are_in_order(runs + [run])
     invariant run.is_plain_in(layer, marker) and every it in runs { it.is_plain_in(layer, marker) }
 

@@ -202,7 +202,6 @@ pub proof fn reading_is_encoded(
   token_is_byte(outer, encoding, node.source, node.phase, token)
   if first == last { return }
 
-  prove inner.text(first, last)[1..] == inner.text(inner.next(first), last)
   reading_is_encoded(inner, outer, encoding, sieve, inner.next(first), last)
   joint_is_crossed(outer, encoding, node.source, node.phase, token, token.next, token.next_phase)
   texts_are_cut(outer, node.source, token.last, token.next, end)
