@@ -148,10 +148,11 @@ pub spec fn is_in_output(found: Finding, planted: Marker, bytes: [u8]) -> Bool {
   }
 }
 
-// Whether it says how much its pieces show, and counts no character twice.
+// Whether it says how much its pieces show and whether that's all, and counts no character twice.
 pub spec fn is_counted(found: Finding, planted: Marker) -> Bool {
   found.size == planted.value.size
     and found.shown == found.pieces.sum(piece => piece.to - piece.from)
+    and found.is_complete() == (found.shown == planted.value.size)
     and (every index in 1..found.pieces.size {
       found.pieces[index - 1].to <= found.pieces[index].from
     })

@@ -10,6 +10,23 @@ test "a piece is reported with how much showed" {
   expect finding.visible == "***{password[3..10]}******" and not finding.is_complete()
 }
 
+test "a value that lacks its last character isn't complete" {
+  var markers = Markers("seed")
+  expect markers.card_number("card", Policy { allow_last: 4 }) == "4108947524824351"
+  finding = only(search_log(markers, "410894752482435"))
+  expect (finding.start, finding.end) == (0, 15) and not finding.is_complete()
+  expect "{finding}".contains("15 of 16 characters")
+}
+
+test "a finding is complete only if no character is hidden, wherever that is" {
+  var markers = Markers("seed")
+  password = markers.password("password")
+  (at, hidden) = (each(0..=14), each(0..=2))
+  finding = only(search_log(markers, password[..at] + "*".repeat(hidden) + password[at + hidden..]))
+  expect finding.is_complete() == (hidden == 0)
+  expect "{finding}".contains(["all 16 ", "15 of 16 ", "14 of 16 "][hidden])
+}
+
 test "a piece counts from 6 characters of a password, or 9 digits, wherever it comes from" {
   var markers = Markers("seed")
   (value, least) = each((markers.password("password"), 6), (markers.card_number("card"), 9))
