@@ -1,23 +1,10 @@
 # Notes
 
 ## Open questions about the spec
-- **How small a piece is a leak?** The spec doesn't say, and any log holds any one or two characters
-  by chance. A piece is reported once chance is an unlikely reason for it (README.md has the sizes).
-  So a card's last four digits with no mask beside them, as in "ending in 1234", aren't reported
-  unless the policy's `report_from` is 4.
-- **Which wins when an allowed fragment stands beside text that happens to continue the marker?**
-  The promise not to flag it wins, until the extra characters are too many to be chance. So with the
-  last four allowed, `a****wxyz` isn't flagged, since that `a` could end any word.
 - **Should a number right beside a mask count as a card's first digits?** It does, since that's what
   "4108 ****4351" looks like. But about 1 in 10,000 other numbers matches too, as in
   "order 14108 ****4351" or "paid 41.89 ****4351", and is flagged. Asking for a word's edge there,
   and not taking one dot for a mask, would pass more of those, and miss a leak that follows a digit.
-- **Should halves that other text parts be put together?** They aren't, and each is judged by
-  itself. So a whole card number is missed if it's cut 8 and 8 by a log line's prefix, a hex dump's
-  offsets or unpadded chunks of base64. A `report_from` of 8 finds those, with ten times the chance
-  matches.
-- **Can a fragment be allowed in one destination and not in another?** No, a policy belongs to its
-  marker. A test can filter the findings by destination.
 - **Is a line break just after a backslash a wrapped escape, or a shell's continued line?** It can't
   be told, and it's read as the second. So a value whose `\x41` was wrapped just there is found only
   as the pieces on each side, if they're long enough.
@@ -32,6 +19,11 @@
 6. The same random numbers give me the same values, and no two markers have the same value.
 
 ## Other rules
+- A policy belongs to its marker, and is the same for every destination.
+- A card's last four digits with no mask beside them, as in "ending in 1234", aren't reported unless
+  the policy's `report_from` is 4.
+- An allowed fragment wins over a neighbor that matches by chance. So with the last four allowed,
+  `a****wxyz` isn't flagged, since that `a` could end any word.
 - Findings are in the order of each destination's first write, and then by offset.
 - If a leak can be read in several ways, the finding is the one that shows the most, then has the
   fewest pieces, and then the fewest encodings. So a layer that changed nothing isn't listed.
@@ -47,7 +39,9 @@
 - A piece that's allowed only counts toward those sizes if masks account for all the rest of the
   value. So in "order 347524 ****4351" the order number is judged by itself.
 - Pieces are separate findings, each judged by itself, if they're parted by other text, such as
-  "[REDACTED]", or by a mask of more than twice the value's size.
+  "[REDACTED]", or by a mask of more than twice the value's size. So a card number that's cut 8 and
+  8 by a log line's prefix, a hex dump's offsets or unpadded chunks of base64 is only found with a
+  `report_from` of 8.
 - A finding can only start in the digits of an escape if that's the value's first character. A mask
   after it only counts if that piece shows 3 characters or 4 digits more than is allowed. What
   follows a `%` at the end of a line, as in "100%", only counts as such digits in a percent
