@@ -19,6 +19,21 @@ pub fn hide(text: Str, encodings: [Encoding], edit rng: Rng, unbreakable: [Int] 
   disturb(carrier, edit rng)
 }
 
+// The same with no junk and no wraps, and with every character escaped or none. So in each layer, a
+// character has the neighbors that it had in the text, or else can't be read at all.
+pub fn hide_evenly(text: Str, encodings: [Encoding], edit rng: Rng) -> List<u8> {
+  var bytes = copy text.bytes
+  for encoding in reverse encodings {
+    bytes = match encoding {
+      :hex | :base64 => encode(Carrier { bytes, start: 0, end: 1 }, encoding, edit rng).bytes
+      :percent => bytes.map(byte => "%" + hex_pair(byte, edit rng)).join("").bytes
+      :backslash => bytes.map(byte => long_escape(byte, edit rng)).join("").bytes
+    }
+  }
+
+  bytes
+}
+
 fn disturb(carrier: Carrier, edit rng: Rng) -> Carrier {
   surrounded = surround(carrier, some_junk(edit rng), some_junk(edit rng))
   if rng.chance(0.3) { wrap(surrounded, edit rng) } else { surrounded }
@@ -141,7 +156,10 @@ fn backslash_escape(byte: u8, edit rng: Rng) -> Text {
   }
 
   if rng.chance(0.7) and self_escaping.bytes.has(byte) { return `\` + "{Char(byte)}" }
+  long_escape(byte, edit rng)
+}
 
+fn long_escape(byte: u8, edit rng: Rng) -> Text {
   hex = hex_pair(byte, edit rng)
   match rng.below(if byte < 128 { 5 } else { 2 }) {
     0 => `\x` + hex

@@ -1,7 +1,9 @@
 // Numbers that stand beside a mask, and happen to begin or end as a marker does.
 
 import canary { Markers, Policy }
+import random
 import ./helpers { only, search_log }
+import ./model { Stack, hide_evenly }
 
 fn with_card(policy: Policy = Policy { allow_last: 4 }) -> Markers {
   var markers = Markers("seed")
@@ -17,4 +19,29 @@ test "a value with a dot put into it is found whole" {
   (log, end) = each(("4.108947524824351e+15", 17), ("4108.9475.2482.4351", 19))
   finding = only(search_log(with_card(), log))
   expect (finding.shown, finding.start, finding.end) == (16, 0, end)
+}
+
+test "a dot between two digits stands for no character where a star does, under any encodings" (
+  stack: Stack,
+  seed: u64,
+) {
+  var rng = random.new(seed)
+  markers = with_card(Policy {})
+  for log in ["7.108947****", "41.89****", "4108947.24824351", "****24.51", "****82435.7"] {
+    for (symbol, count) in [("*", 1), (".", 0)] {
+      text = hide_evenly(log.replace(".", symbol), stack, edit rng)
+      expect search_log(markers, text, stack.size).size == count
+    }
+  }
+}
+
+test "no digit is hidden between two pieces that only a dot parts" (seed: u64) {
+  var rng = random.new(seed), markers = Markers(seed.le_bytes())
+  log = markers.card_number("card").bytes.map(digit => if rng.chance(0.2) { '.' } else { digit })
+  for finding in search_log(markers, log, 0) {
+    for index in 1..finding.pieces.size {
+      (before, after) = (finding.pieces[index - 1], finding.pieces[index])
+      expect log[before.end..after.start] != "." or before.to == after.from
+    }
+  }
 }
