@@ -48,6 +48,8 @@
   decoding.
 - One character too many against a mask isn't flagged in a piece that has a `%` or a `\`, since an
   escaped fragment can look just like that.
+- One dot between two digits never stands for a hidden character. A value may go on past one, with
+  nothing hidden, if what follows ends the value or has 3 characters or 4 digits.
 - A dot just after a mask is part of it, even if it ends a sentence.
 - A line break in a mask, or between a mask and a piece, parts them.
 - A card number's groups may be parted by any run of blanks, `-` and `+`.

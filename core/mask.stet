@@ -7,10 +7,20 @@ import ./layer { Layer }
 pub const least_clear_size = 3
 
 // `size` counts the mask's characters, and `next` is the node after it and any separators.
-pub data Mask { size: Int, is_dots: Bool, next: Int }
+pub data Mask {
+  size: Int,
+  is_dots: Bool,
+  next: Int,
+
+  // One dot between two digits hides nothing, though a value may go on past it.
+  is_point: Bool = false,
+}
 
 // Whether this can be taken to stand for `hidden` characters.
-pub fn Mask.can_hide(self, hidden: Int) -> Bool { @size >= least_clear_size or @size == hidden }
+pub fn Mask.can_hide(self, hidden: Int) -> Bool { @size >= least_clear_size or @fits(hidden) }
+
+// Whether it has one character for each of those.
+pub fn Mask.fits(self, hidden: Int) -> Bool { @size == hidden and not @is_point }
 
 pub fn can_start(byte: u8) -> Bool { chars.mask_chars.has(byte) or byte == chars.ellipsis[0] }
 
