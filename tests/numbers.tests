@@ -48,3 +48,37 @@ test "no digit is hidden between two pieces that only a dot parts" (seed: u64) {
     }
   }
 }
+
+// What each finding shows, and where.
+fn places(markers: Markers, log: Str) -> List<(Text, Int, Int)> {
+  search_log(markers, log).map(it => (it.visible, Int(it.start), Int(it.end)))
+}
+
+test "the end of a longer number doesn't make a leak of a card that's masked as allowed" {
+  number = each("order 14108", "12:00:03.4108")
+  mask = each("****", "************", "**** **** **** ")
+  expect search_log(with_card(), "{number} {mask}4351").is_empty()
+}
+
+test "what else shows is judged without the end of a longer number" {
+  expect places(with_card(), "order 14108 ****824351") == [("**********824351", 16, 22)]
+  expect places(with_card(Policy {}), "order 14108 ****4351") == [("************4351", 16, 20)]
+  expect places(with_card(), "order 4108 ****43519") == [("4108************", 6, 10)]
+}
+
+test "a piece counts if it's a whole number, or its mask fits, or only an escape is beside it" {
+  (log, start, end) = each(
+    ("order 4108 ****4351", 6, 19),
+    ("0001234108********43512512", 6, 22),
+    ("%224108****4351%22", 3, 15),
+  )
+
+  expect places(with_card(), log) == [("4108********4351", start, end)]
+}
+
+test "someone else's masked card isn't taken for a password's end" {
+  var markers = Markers("seed 26")
+  expect markers.password("password") == "L1W@Vyz$huEZG045"
+  expect search_log(markers, "with **** **** **** 0455").is_empty()
+  expect places(markers, "with **** **** **** 045") == [("*************045", 20, 23)]
+}
