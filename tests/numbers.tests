@@ -82,3 +82,93 @@ test "someone else's masked card isn't taken for a password's end" {
   expect search_log(markers, "with **** **** **** 0455").is_empty()
   expect places(markers, "with **** **** **** 045") == [("*************045", 20, 23)]
 }
+
+fn plant(edit markers: Markers, kind: Int, policy: Policy) -> Text {
+  match kind {
+    0 => markers.card_number("marker", policy)
+    1 => markers.password("marker", policy)
+    else => markers.token("marker", policy, size: 16, alphabet: canary.hex_digits)
+  }
+}
+
+// Joins the parts of a line, which are given from one end of a value toward the other.
+fn line(parts: [Str], is_head: Bool) -> Text {
+  ";" + (if is_head { parts.join("") } else { parts.reversed().join("") }) + ";"
+}
+
+test "a piece with a digit beside it is judged as if one or the other weren't there" (
+  stack: Stack,
+  seed: u64,
+) {
+  var rng = random.new(seed)
+  for _ in 0..if stack.size <= 1 { 20 } else { 1 } {
+    var markers = Markers(rng.bytes(8))
+    (is_head, size, other_size) = (rng.chance(0.5), 1 + rng.below(9), [0, 4, 5, 6][rng.below(4)])
+    allowed = [0, other_size][rng.below(2)]
+    policy = if is_head { Policy { allow_last: allowed } } else { Policy { allow_first: allowed } }
+    value = plant(edit markers, rng.below(3), policy)
+    (piece, other) = if is_head {
+      (value[..size], value.last_bytes(other_size))
+    } else {
+      (value.last_bytes(size), value[..other_size])
+    }
+
+    hidden = 16 - size - other_size
+    mask_size = [hidden, 16 - size, 3 + rng.below(12)][rng.below(3)]
+    mask = ["*", "x", "•"][rng.below(3)].repeat(mask_size)
+
+    // A digit that the value has too could be read as more of it.
+    digit =
+      "0123456789".chars.map(it => "{it}").first_where(it => not value.contains(it)) else continue
+    dot = ["", "."][rng.below(2)]
+
+    is_number_end = piece[if is_head { 0 } else { size - 1 }].is_digit()
+    is_passed_over = is_number_end and mask_size != hidden and search_log(markers, piece).is_empty()
+    plainer = line([if is_passed_over { "" } else { piece }, mask, other], is_head)
+    log = hide_evenly(line([digit, dot, piece, mask, other], is_head), stack, edit rng)
+    expect search_log(markers, log, stack.size).map(it => it.visible)
+      == search_log(markers, plainer).map(it => it.visible)
+  }
+}
+
+test "a piece counts beside a letter, a blank, a line break or an escape" {
+  markers = with_card(Policy {})
+  beside = each("a", " ", "\n", ",", "..", "%22", "%2522", `\x22`, `\042`, `\u0022`, `\\u0022`)
+  before = each("", "7")
+  expect only(search_log(markers, "{before}{beside}4108****4351{beside}7")).shown == 8
+}
+
+test "a piece that's reported without a mask counts, whatever is beside it" {
+  (log, shown) = each(
+    ("7410894752****4351", 13),
+    ("4108****5248243517", 13),
+    ("74108.9475.2482.****", 12),
+    ("7.4108.9475.2482.4351.7", 16),
+  )
+
+  expect only(search_log(with_card(Policy {}), log)).shown == shown
+}
+
+test "a piece with a dot put into it is one piece" {
+  markers = with_card(Policy {})
+  expect places(markers, "4108.9475 ****4351") == [("41089475****4351", 0, 18)]
+  expect places(markers, "4108 ***2482.4351") == [("4108****24824351", 0, 17)]
+  expect places(markers, "74108.9475 ***4351") == [("************4351", 14, 18)]
+  expect places(markers, "4108 ***2482.43517") == [("4108************", 0, 4)]
+}
+
+test "a fixed-width record counts if it shows only one end, whatever digit comes next" {
+  markers = with_card(Policy { allow_first: each(0, 1), allow_last: each(0, 1) })
+  digit = each(0..10)
+  expect places(markers, "0004108************{digit}00") == [("4108************", 3, 7)]
+  expect places(markers, "00{digit}************435100") == [("************4351", 15, 19)]
+}
+
+test "a mask doesn't fit a number's end just because a digit past it is in its place" {
+  expect search_log(with_card(), "order 14108 ****2999").is_empty()
+}
+
+test "a mask beside an allowed fragment isn't taken to hide that too" {
+  expect search_log(with_card(Policy { allow_first: 4 }), "4108************ 43519").is_empty()
+  expect search_log(with_card(Policy { allow_last: 2 }), "14108 ************51").is_empty()
+}
