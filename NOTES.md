@@ -1,10 +1,10 @@
 # Notes
 
 ## Open questions about the spec
-- **Should a number right beside a mask count as a card's first digits?** It does, since that's what
-  "4108 ****4351" looks like. But about 1 in 10,000 other numbers matches too, as in
-  "order 14108 ****4351" or "paid 41.89 ****4351", and is flagged. Asking for a word's edge there,
-  and not taking one dot for a mask, would pass more of those, and miss a leak that follows a digit.
+- **Is a number still one number if only some of it is escaped?** Each layer is judged by itself, and
+  an escape's digits aren't part of a number. So `%314108 ****4351` and `03%2E4108 ****4351` are
+  flagged as they stand, though they decode to longer numbers. A number that's encoded all one way
+  is read whole.
 - **Is a line break just after a backslash a wrapped escape, or a shell's continued line?** It can't
   be told, and it's read as the second. So a value whose `\x41` was wrapped just there is found only
   as the pieces on each side, if they're long enough.
@@ -13,7 +13,8 @@
 1. If my whole secret reached a destination, under any supported encodings up to the depth that I
    chose, I'm told so, whatever was written around it.
 2. How the output was cut into writes never changes what's found.
-3. A fragment that I allowed is never flagged.
+3. A fragment that I allowed is never flagged. Nor is it made into a leak by the end of a longer
+   number beside its mask, unless that mask has just as many characters as it would hide.
 4. Every finding points at exactly the bytes that hold the secret, in the output as I handed it in.
 5. A finding counts only characters that can be read in the output, and one leak is one finding.
 6. The same random numbers give me the same values, and no two markers have the same value.
@@ -48,6 +49,12 @@
   decoding.
 - One character too many against a mask isn't flagged in a piece that has a `%` or a `\`, since an
   escaped fragment can look just like that.
+- A number's end is only passed over if it wouldn't be reported with nothing beside it. A piece with
+  a dot put into it is measured as one piece, and a line break ends a number.
+- Where a mask has to be the size of what it hides, that's what lies between its two pieces. So
+  `order 14108 ************4351` isn't flagged. A character or two on its other side, which could be
+  chance, don't stop it from hiding all the rest, unless they're allowed and aren't in a number.
+- The digits of a broken escape, such as `\u001z`, are ordinary digits.
 - One dot between two digits never stands for a hidden character. A value may go on past one, with
   nothing hidden, if what follows ends the value or has 3 characters or 4 digits.
 - A dot just after a mask is part of it, even if it ends a sentence.

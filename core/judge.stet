@@ -71,7 +71,7 @@ fn may_hold_escape(run: Run, marker: Marker) -> Bool {
   marker.value.bytes[run.from..run.to].any(byte => byte is '%' | '\\')
 }
 
-fn shows_secret(run: Run, marker: Marker) -> Bool {
+pub fn shows_secret(run: Run, marker: Marker) -> Bool {
   max(run.from, marker.secret_start) < min(run.to, marker.secret_end)
 }
 

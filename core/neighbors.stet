@@ -1,30 +1,57 @@
 // Says what stands beside a node, so that a number can be read whole.
 
 import ./layer { Layer, Node }
+import ./mask
 
-// What comes just before a node, in any of the readings that lead to it.
-data Before { is_digit: Bool = false, is_digit_and_dot: Bool = false }
-
-// A layer only links forward, so what's behind each node is worked out in one pass.
-pub type Neighbors { before: List<Before> }
-
-pub fn Neighbors.new(layer: Layer) -> Neighbors {
-  var before = List.filled(layer.nodes.size, Before {})
-  for at, node in layer.nodes {
-    if is_digit(node) {
-      before[layer.next(at)].is_digit = true
-    } else if node.byte == '.' and before[at].is_digit {
-      before[layer.next(at)].is_digit_and_dot = true
-    }
-  }
-
-  Neighbors { before }
+// Whether a node is a digit that has another after it, directly or past one dot.
+pub fn has_digit_after(layer: Layer, at: Int) -> Bool {
+  (is_digit(layer.nodes[at]) and is_digit(layer.nodes[layer.next(at)]))
+    or has_point_after(layer, at)
 }
 
-// Whether this is the second of two digits that have just one dot between them.
-pub fn Neighbors.is_past_point(self, layer: Layer, at: Int) -> Bool {
-  is_digit(layer.nodes[at]) and @before[at].is_digit_and_dot
+// Whether a node is the first of two digits that have just one dot between them.
+pub fn has_point_after(layer: Layer, at: Int) -> Bool {
+  dot = layer.next(at)
+  is_digit(layer.nodes[at]) and layer.byte(dot) == '.' and is_digit(layer.nodes[layer.next(dot)])
 }
 
 // An escape's digits aren't part of a number.
 fn is_digit(node: Node) -> Bool { node.byte.is_digit() and not node.is_inside_escape() }
+
+// What comes just before a node, in any of the readings that lead to it.
+pub data Before {
+  // The node is a digit, and so is the one before it, or else the one before a dot.
+  is_in_number: Bool = false,
+  is_past_point: Bool = false,
+
+  mask_size: Int = 0,
+}
+
+// A layer only links forward, so looking back takes a pass over all of it. That's put off until
+// it's needed, which it seldom is.
+pub type Neighbors { behind: List<Before> }
+
+pub fn Neighbors.new() -> Neighbors { Neighbors { behind: [] } }
+
+pub fn Neighbors.before(edit self, layer: Layer, at: Int) -> Before {
+  if @behind.is_empty() { @behind = look_back(layer) }
+  @behind[at]
+}
+
+fn look_back(layer: Layer) -> List<Before> {
+  var behind = List.filled(layer.nodes.size, Before {})
+  for at in 1..layer.nodes.size {
+    if has_point_after(layer, at) {
+      behind[layer.next(layer.next(at))] = Before { is_in_number: true, is_past_point: true }
+    } else if has_digit_after(layer, at) {
+      behind[layer.next(at)].is_in_number = true
+    } else if mask.read_mask(layer, at, 1) is some(symbol) {
+      if layer.nodes[at].inside is :outer_escape { continue }  // As the 58 of %58 is, in hex.
+
+      size = behind[at].mask_size + symbol.size
+      behind[symbol.next].mask_size = max(behind[symbol.next].mask_size, size)
+    }
+  }
+
+  behind
+}

@@ -242,7 +242,14 @@ test "a masked value's start is found after anything that looks like the start o
   kind = rng.below(2)
   head = plant(edit markers, kind)[..[3, 4][kind] + extra]
   strays = `% %2 %25 \ \x \x2 \0 \01 \u \u00 \U000000`.words().list()
-  text = strays[rng.below(strays.size)] + head + "****;"
+  stray = strays[rng.below(strays.size)]
+
+  // If no escape comes of it, as in \u001z or \\014, the digits on each side are one number. Then
+  // the start only counts if its mask fits.
+  joins_digits = stray[0] == '\\' and stray[stray.size - 1].is_digit() and head[0].is_digit()
+  is_number = joins_digits and decodings(stray + head, [:backslash]).has(concat([stray, head]))
+  mask = "*".repeat(if is_number { 16 - head.size } else { 4 })
+  text = (if joins_digits { ";" } else { "" }) + "{stray}{head}{mask};"
   carrier = hide(text, stack, edit rng, List.filled_by(text.size, at => at))
   expect only(search_log(markers, carrier.bytes, stack.size)).visible.starts_with(head)
 }

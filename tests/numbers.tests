@@ -1,6 +1,7 @@
 // Numbers that stand beside a mask, and happen to begin or end as a marker does.
 
 import canary { Markers, Policy }
+import codec
 import random
 import ./helpers { only, search_log }
 import ./model { Stack, hide_evenly }
@@ -28,13 +29,15 @@ test "a dot between two digits stands for no character where a star does, under 
   var rng = random.new(seed)
   markers = with_card(Policy {})
   for log in ["7.108947****", "41.89****", "4108947.24824351", "****24.51", "****82435.7"] {
-    for (symbol, count) in [("*", 1), (".", 0)] {
-      text = hide_evenly(log.replace(".", symbol), stack, edit rng)
-      findings = search_log(markers, text, stack.size)
+    starred = log.replace(".", "*")
+    visible = only(search_log(markers, starred)).visible
+    expect search_log(markers, log).is_empty()
 
-      // An escape that ends in 4, just before 108947, is rightly read as the card's start.
-      expect findings.count(it => symbol == "*" or it.visible != "4108947*********") == count
-    }
+    expect search_log(markers, hide_evenly(starred, stack, edit rng), stack.size).size == 1
+
+    // Deep in escapes, what's left of one can pass for a 4 or a mask, and make some other finding.
+    findings = search_log(markers, hide_evenly(log, stack, edit rng), stack.size)
+    expect findings.all(it => stack.size > 2 and it.visible != visible)
   }
 }
 
@@ -117,6 +120,14 @@ test "a piece with a digit beside it is judged as if one or the other weren't th
     mask_size = [hidden, 16 - size, 3 + rng.below(12)][rng.below(3)]
     mask = ["*", "x", "•"][rng.below(3)].repeat(mask_size)
 
+    // A start can end as it begins, as 92009 does, and the mask may fit that shorter start.
+    (head, tail) = if is_head { (piece, other) } else { (other, piece) }
+    fitting = 16 - tail.size - mask_size
+    if 0 < fitting < head.size and head.ends_with(head[..fitting]) { continue }
+
+    // An escaped mask can spell a start by chance, as the 4170 of \134170 does.
+    if mask.bytes.any(byte => value[1..4] == Int(byte).to_radix(8, 3)) { continue }
+
     // A digit that the value has too could be read as more of it.
     digit =
       "0123456789".chars.map(it => "{it}").first_where(it => not value.contains(it)) else continue
@@ -124,7 +135,10 @@ test "a piece with a digit beside it is judged as if one or the other weren't th
 
     is_number_end = piece[if is_head { 0 } else { size - 1 }].is_digit()
     is_passed_over = is_number_end and mask_size != hidden and search_log(markers, piece).is_empty()
-    plainer = line([if is_passed_over { "" } else { piece }, mask, other], is_head)
+    kept = if is_passed_over { "" } else { piece }
+
+    // Beside a letter, a dot is still a mask.
+    plainer = line([if is_number_end { "" } else { dot }, kept, mask, other], is_head)
     log = hide_evenly(line([digit, dot, piece, mask, other], is_head), stack, edit rng)
     expect search_log(markers, log, stack.size).map(it => it.visible)
       == search_log(markers, plainer).map(it => it.visible)
@@ -162,6 +176,12 @@ test "a fixed-width record counts if it shows only one end, whatever digit comes
   digit = each(0..10)
   expect places(markers, "0004108************{digit}00") == [("4108************", 3, 7)]
   expect places(markers, "00{digit}************435100") == [("************4351", 15, 19)]
+}
+
+test "an escape's digits don't lengthen a mask that fits" {
+  // This is hex with 0X before each byte, and that X is escaped. As hex, its 58 would be an X too.
+  log = "************435100".bytes.map(byte => "0%58" + codec.hex([byte])).join("")
+  expect only(search_log(with_card(Policy {}), log)).shown == 4
 }
 
 test "a mask doesn't fit a number's end just because a digit past it is in its place" {
