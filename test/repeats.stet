@@ -4,7 +4,7 @@ import canary { Markers, Output }
 import codec
 
 // Each character that has a meaning to a search, a few that have none, and mixed gaps.
-const units = " |\t|\n|\r\n|-|+|,|:| -,|*|.|…|%|\\|=|0|4|A"
+const units = " |\t|\n|\r\n|-|+|,|:| -,|*|.|…|%|\\|\\\n|=|0|4|A"
 
 fn each_byte(text: Str, prefix: Str) -> Text {
   text.bytes.map(byte => prefix + codec.hex([byte])).join("")

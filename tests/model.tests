@@ -125,6 +125,10 @@ fn to_escapes(carrier: Carrier, encoding: Encoding, edit rng: Rng) -> Carrier {
   share = [0.0, 0.3, 1.0][rng.below(3)]
   keeps_symbols = rng.chance(0.3)
 
+  // A line break just after a backslash is a wrapped escape or a continued line, but a value that
+  // needs both in one layer may be missed.
+  continues_lines = rng.chance(0.3)
+
   var encoded = Carrier { bytes: [], start: 0, end: 0 }
   for at, byte in carrier.bytes {
     if at == carrier.start { encoded.start = encoded.bytes.size }
@@ -136,9 +140,14 @@ fn to_escapes(carrier: Carrier, encoding: Encoding, edit rng: Rng) -> Carrier {
     } else if encoding is :percent {
       encoded.bytes.extend("%" + hex_pair(byte, edit rng))
     } else {
-      // A line break just after a backslash is a shell's way to continue a line.
-      encoded.unbreakable.push(encoded.bytes.size + 1)
-      encoded.bytes.extend(backslash_escape(byte, edit rng))
+      escaped = backslash_escape(byte, continues_lines, edit rng)
+
+      // An escaped blank that's wrapped there is just what a continued line looks like.
+      if continues_lines or escaped[1].is_space() {
+        encoded.unbreakable.push(encoded.bytes.size + 1)
+      }
+
+      encoded.bytes.extend(escaped)
     }
 
     if at + 1 == carrier.end { encoded.end = encoded.bytes.size }
@@ -150,12 +159,13 @@ fn to_escapes(carrier: Carrier, encoding: Encoding, edit rng: Rng) -> Carrier {
 const self_escaping = `!"#$%&'()*+,-./:;<=>?@[\]^_{|}~` + "` \t\r\n"
 const named_escapes: List<(u8, Text)> = [('\n', `\n`), ('\r', `\r`), ('\t', `\t`)]
 
-fn backslash_escape(byte: u8, edit rng: Rng) -> Text {
+fn backslash_escape(byte: u8, continues_lines: Bool, edit rng: Rng) -> Text {
   if rng.chance(0.6) and named_escapes.first_where(it => it.0 == byte) is some((_, name)) {
     return name
   }
 
-  if rng.chance(0.7) and self_escaping.bytes.has(byte) { return `\` + "{Char(byte)}" }
+  is_short = self_escaping.bytes.has(byte) and (continues_lines or byte is not '\r' | '\n')
+  if rng.chance(0.7) and is_short { return `\` + "{Char(byte)}" }
   long_escape(byte, edit rng)
 }
 
@@ -178,8 +188,8 @@ pub fn decodings(text: [u8], encodings: [Encoding]) -> List<List<u8>> {
   inside: List<List<u8>> = match outermost {
     :hex => [from_hex(unwrap(text))].filter_map(it => it)
     :base64 => [0, 2, 4].filter_map(skipped => from_base64(unwrap(text), skipped))
-    :percent => [from_escapes(text, '%', from_percent)]
-    :backslash => [from_escapes(text, '\\', from_backslash)]
+    :percent => [from_escapes(text, '%', true, from_percent)]
+    :backslash => [false, true].map(wraps => from_escapes(text, '\\', wraps, from_backslash))
   }
 
   inside.flat_map(bytes => decodings(bytes, encodings[1..]))
@@ -227,16 +237,20 @@ fn from_base64_chunk(text: [u8], skipped_bits: Int) -> List<u8>? {
 }
 
 // `decode` is given longer and longer texts that begin with `escape`, until one is a whole escape.
-fn from_escapes(text: [u8], escape: u8, decode: fn([u8]) -> u8?) -> List<u8> {
+// With `wraps`, a line break just after that is only the escaped character if nothing else is.
+fn from_escapes(text: [u8], escape: u8, wraps: Bool, decode: fn([u8]) -> u8?) -> List<u8> {
   var bytes = List<u8>(), at = 0
   while at < text.size {
     var byte = text[at], end = at + 1
     if byte == escape {
       for escape_end in at + 2..=text.size {
         chars = text[at..escape_end]
-        byte = decode(if chars.size == 2 { copy chars } else { unwrap(chars) }) else continue
+        bare = if chars.size == 2 { copy chars } else { unwrap(chars) }
+        if bare.size > `\u{000041}`.size { break }
+
+        byte = decode(bare) else continue
         end = escape_end
-        break
+        if not wraps or chars is not [_, '\r' | '\n'] { break }
       }
     }
 
