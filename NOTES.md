@@ -5,13 +5,15 @@
   an escape's digits aren't part of a number. So `%314108 ****4351` and `03%2E4108 ****4351` are
   flagged as they stand, though they decode to longer numbers. A number that's encoded all one way
   is read whole.
-- **Is a line break just after a backslash a wrapped escape, or a shell's continued line?** It can't
-  be told, and it's read as the second. So a value whose `\x41` was wrapped just there is found only
-  as the pieces on each side, if they're long enough.
+- **Is an escaped blank that's wrapped after its backslash a wrapped escape?** Its blank can't be told
+  from indentation, so it's read as a continued line, which shows the same value. A value that has
+  one, and another escape that's wrapped there too, needs both readings. It's only missed if what
+  follows that blank could go on an escape, as a `\` or three octal digits could.
 
 ## Rules that must always hold
 1. If my whole secret reached a destination, under any supported encodings up to the depth that I
-   chose, I'm told so, whatever was written around it.
+   chose, I'm told so, whatever was written around it and wherever its lines were wrapped. The one
+   limit is a value that needs a continued line and a wrapped escape in the same layer.
 2. How the output was cut into writes never changes what's found.
 3. A fragment that I allowed is never flagged. Nor is it made into a leak by the end of a longer
    number beside its mask, unless that mask has just as many characters as it would hide.
@@ -46,7 +48,7 @@
 - A finding can only start in the digits of an escape if that's the value's first character. A mask
   after it only counts if that piece shows 3 characters or 4 digits more than is allowed. What
   follows a `%` at the end of a line, as in "100%", only counts as such digits in a percent
-  decoding.
+  decoding, and what follows a `\` there, only in a backslash decoding.
 - One character too many against a mask isn't flagged in a piece that has a `%` or a `\`, since an
   escaped fragment can look just like that.
 - A number's end is only passed over if it wouldn't be reported with nothing beside it. A piece with
@@ -54,7 +56,8 @@
 - Where a mask has to be the size of what it hides, that's what lies between its two pieces. So
   `order 14108 ************4351` isn't flagged. A character or two on its other side, which could be
   chance, don't stop it from hiding all the rest, unless they're allowed and aren't in a number.
-- The digits of a broken escape, such as `\u001z`, are ordinary digits.
+- Escapes are told from the left. The digits of a broken one, such as `\u001z`, are ordinary digits,
+  and so are those of one that starts inside another.
 - One dot between two digits never stands for a hidden character. A value may go on past one, with
   nothing hidden, if what follows ends the value or has 3 characters or 4 digits.
 - A dot just after a mask is part of it, even if it ends a sentence.

@@ -17,7 +17,7 @@ pub type Output = output.Output
 pub type Finding = finding.Finding
 pub type Leaked = finding.Leaked
 pub type Piece = finding.Piece
-pub type Encoding = encoding.Encoding
+pub type Encoding = encoding.EncodingName
 pub type WriteRange = output.WriteRange
 
 // Alphabets for `Markers.token`.

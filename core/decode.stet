@@ -63,10 +63,13 @@ pub fn decode(outer: Layer, encoding: Encoding, sieve: Sieve) -> Layer {
   claim has_every_start(result.nodes, outer, encoding, sieve)
 
   match encoding {
-    :hex => decode_from(outer, :hex, sieve, (at, _) => is_long_enough(outer, :hex, at, 0, sieve))
+    :hex => decode_from(outer, :hex, sieve, outer, (at, _) => {
+      is_long_enough(outer, :hex, at, 0, sieve)
+    })
     :base64 => decode_base64(outer, sieve)
     :percent => decode_escapes(outer, :percent, '%', sieve)
     :backslash => decode_escapes(outer, :backslash, '\\', sieve)
+    :wrapped_backslash => decode_wrapped(outer, sieve)
   }
 }
 
@@ -95,7 +98,7 @@ fn decode_base64(outer: Layer, sieve: Sieve) -> Layer {
     if sieve.least_size >= 1 { base64_takes_room(outer, at, phase, sieve, sieve.least_size) }
   }
 
-  decode_from(outer, :base64, sieve, (at, phase) => {
+  decode_from(outer, :base64, sieve, outer, (at, phase) => {
     run_ahead[at] == least_run and is_long_enough(outer, :base64, at, phase, sieve)
   })
 }
@@ -119,14 +122,40 @@ inline fn decode_escapes(outer: Layer, encoding: Encoding, escape: u8, sieve: Si
       or (outer.byte(at) == escape and read_token(outer, encoding, at, 0)?.last != at)
   }
 
-  decode_from(outer, encoding, sieve, (at, phase) => phase == 0 and meets_escape[at])
+  decode_from(outer, encoding, sieve, outer, (at, phase) => phase == 0 and meets_escape[at])
 }
 
-// Follows every reading that starts at a place that `is_start` accepts.
+// Unless a backslash ends a line, this reads the same as `backslash`, which is searched anyway.
+fn decode_wrapped(outer: Layer, sieve: Sieve) -> Layer {
+  claim is_decoding(result.nodes, outer, :wrapped_backslash, sieve)
+  claim has_every_start(result.nodes, outer, :wrapped_backslash, sieve)
+
+  if not has_backslash_at_break(outer) { return Layer() }
+
+  // The layer's own marks take each of those for a continued line.
+  var marked = copy outer
+  marked.clear_marks(:backslash_escape)
+  mark_escapes(edit marked, :wrapped_backslash)
+  decode_from(outer, :wrapped_backslash, sieve, marked, (_, phase) => phase == 0)
+}
+
+fn has_backslash_at_break(layer: Layer) -> Bool {
+  claim result == may_be_wrapped(layer)
+
+  for at, node in layer.nodes {
+    if node.byte == '\\' and chars.line_breaks.has(layer.byte(layer.next(at))) { return true }
+  }
+
+  false
+}
+
+// Follows every reading that starts at a place that `is_start` accepts. `marked` is the outer
+// layer, with its escapes marked as this encoding has them.
 inline fn decode_from(
   outer: Layer,
   encoding: Encoding,
   sieve: Sieve,
+  marked: Layer,
   is_start: fn(Int, Phase) -> Bool,
 ) -> Layer {
   proved require every at in 1..outer.nodes.size {
@@ -155,7 +184,7 @@ inline fn decode_from(
         byte: token.byte,
         phase,
         source: at,
-        inside: inherited(outer.nodes[at].inside, encoding),
+        inside: inherited(marked.nodes[at].inside, encoding),
       })
     }
   }
@@ -168,12 +197,12 @@ inline fn decode_from(
 
 // Taking off one kind of escape can change where the other kind are, so those are marked afresh.
 table inherited(inside: Inside, encoding: Encoding) -> Inside {
-  :nothing          | _          => :nothing
-  :unsure           | :percent   => :outer_escape
-  :unsure           | _          => :unsure
-  :percent_escape   | :backslash => :nothing
-  :backslash_escape | :percent   => :nothing
-  _                 | _          => :outer_escape
+  :nothing          | _                                => :nothing
+  :unsure           | :percent                         => :outer_escape
+  :unsure           | _                                => :unsure
+  :percent_escape   | :backslash or :wrapped_backslash => :nothing
+  :backslash_escape | :percent                         => :nothing
+  _                 | _                                => :outer_escape
 }
 
 inline fn read_useful(
@@ -254,14 +283,14 @@ pub inline fn token_of(node: Node, outer: Layer, encoding: Encoding) -> Token {
 }
 
 // Marks the nodes that are inside an escape, as one who read from the left would see the escapes.
-pub fn mark_escapes(edit layer: Layer) {
+pub fn mark_escapes(edit layer: Layer, backslashes: Encoding = :backslash) {
   claim reads_the_same(layer.nodes, old layer.nodes)
 
   for at in 1..layer.nodes.size {
     byte = layer.byte(at)
     if byte is not '%' | '\\' { continue }
 
-    encoding: Encoding = if byte == '%' { :percent } else { :backslash }
+    encoding: Encoding = if byte == '%' { :percent } else { backslashes }
     if inherited(layer.nodes[at].inside, encoding) is not :nothing { continue }
 
     inside = inside_of(encoding, chars.line_breaks.has(layer.byte(layer.next(at))))

@@ -6,13 +6,25 @@ import ./chars
 import ./forms
 import ./layer { Layer, Phase, dead_end, hops_are_unwrapped, hops_unwrap, join, skips_to }
 
-pub type Encoding = hex | base64 | percent | backslash
+// A line break just after a backslash may be a continued line, as `backslash` has it, or else cut
+// an escape in two. Nothing says which, so the search takes those for two encodings.
+pub type Encoding = hex | base64 | percent | backslash | wrapped_backslash
+
+// What a finding calls an encoding.
+pub type EncodingName = hex | base64 | percent | backslash
+
+pub table name_of(encoding: Encoding) -> EncodingName {
+  :hex                             => :hex
+  :base64                          => :base64
+  :percent                         => :percent
+  :backslash or :wrapped_backslash => :backslash
+}
 
 // How many bytes can start in one character. In base64, it depends on the place in a group of four,
 // and a backslash escape can stand for three bytes of UTF-8.
 pub table phase_count(encoding: Encoding) -> u8 {
-  :hex or :percent      => 1
-  :base64 or :backslash => 3
+  :hex or :percent                            => 1
+  :base64 or :backslash or :wrapped_backslash => 3
 }
 
 // A decoded byte, the last node that it was read from, and where the byte after it starts.
@@ -34,9 +46,9 @@ pub inline fn read_token(layer: Layer, encoding: Encoding, at: Int, phase: Phase
     :hex => read_hex(layer, at)
     :base64 => read_base64(layer, at, phase)
     :percent if layer.byte(at) == '%' => read_percent(layer, at) else literal(layer, at, phase)
-    :backslash if layer.byte(at) == '\\' =>
-      read_backslash(layer, at, phase) else literal(layer, at, phase)
-    :percent | :backslash => literal(layer, at, phase)
+    :backslash | :wrapped_backslash if layer.byte(at) == '\\' =>
+      read_from_backslash(layer, at, phase, encoding is :wrapped_backslash)
+    :percent | :backslash | :wrapped_backslash => literal(layer, at, phase)
   }
 }
 
@@ -128,26 +140,37 @@ fn read_digits(layer: Layer, before: Int, count: Int, radix: Int) -> (Int, Int)?
   (value, last)
 }
 
-// A line may be wrapped anywhere in an escape but just after the backslash, which would escape it.
-fn read_backslash(layer: Layer, at: Int, phase: Phase) -> Token? {
+// A line may be wrapped anywhere in an escape, but just after the backslash only if `is_wrapped`.
+fn read_from_backslash(layer: Layer, at: Int, phase: Phase, is_wrapped: Bool) -> Token? {
   proved require 0 <= at < layer.nodes.size
 
-  if read_code_point(layer, layer.next(at)) is some((code, last)) {
+  next = layer.next(at)
+  letter = if is_wrapped { layer.next_unwrapped(at) } else { next }
+
+  // If no escape goes on after a line break, that can only be a continued line.
+  read_backslash(layer, at, letter, phase)
+    else literal(layer, if letter == next { at } else { next }, phase)
+}
+
+// Reads the escape that has its backslash at one node, and goes on at `letter`.
+fn read_backslash(layer: Layer, at: Int, letter: Int, phase: Phase) -> Token? {
+  proved require 0 <= at < layer.nodes.size and 0 <= letter < layer.nodes.size
+
+  if read_code_point(layer, letter) is some((code, last)) {
     byte = try utf8_byte(code, phase)
     if utf8_byte(code, phase + 1) is none { return Token { byte, last, next: layer.next(last) } }
     return Token { byte, last, next: at, next_phase: phase + 1 }
   }
 
   if phase > 0 { return none }
-  (code, last) = try read_escaped_byte(layer, at)
+  (code, last) = try read_escaped_byte(layer, at, letter)
   Token { byte: try u8.of(code), last, next: layer.next(last) }
 }
 
 // Reads \x41, \101, \n, \r or \t, or a backslash before punctuation, as in \\, \/ and a shell's \$.
-fn read_escaped_byte(layer: Layer, backslash: Int) -> (Int, Int)? {
-  proved require 0 <= backslash < layer.nodes.size
+fn read_escaped_byte(layer: Layer, backslash: Int, at: Int) -> (Int, Int)? {
+  proved require 0 <= backslash < layer.nodes.size and 0 <= at < layer.nodes.size
 
-  at = layer.next(backslash)
   match layer.byte(at) {
     'x' => read_digits(layer, at, 2, 16)
     '0'..='9' => read_digits(layer, backslash, 3, 8)

@@ -1,6 +1,6 @@
 // What a search reports.
 
-import ./encoding { Encoding }
+import ./encoding { Encoding, EncodingName, name_of }
 import ./forms
 import ./marker { Marker }
 import ./output { Stream, WriteRange }
@@ -12,7 +12,7 @@ pub data Finding {
   destination: Text,
 
   // What has to be decoded to read it, from the outside in.
-  encodings: List<Encoding>,
+  encodings: List<EncodingName>,
 
   // How many of the value's characters showed, how many it has, and the value with a * in place of
   // each of the others.
@@ -93,7 +93,7 @@ pub fn describe(
     findings.push(Finding {
       marker: marker.name,
       destination,
-      encodings: found.encodings,
+      encodings: found.encodings.map(name_of),
       shown: found.shown(),
       size: marker.value.size,
       visible: visible_part(found, marker),
@@ -135,11 +135,21 @@ pub spec fn has_whole(findings: [Finding], planted: Marker, destination: Str) ->
 
 // Whether each piece's bytes hold its characters, under the finding's encodings.
 pub spec fn is_in_output(found: Finding, planted: Marker, bytes: [u8]) -> Bool {
-  every piece in found.pieces {
+  any stack: Stack { is_in_output_under(found, stack, planted, bytes) }
+}
+
+pub spec data Stack { encodings: List<Encoding> }
+
+pub spec fn are_named(encodings: [Encoding], names: [EncodingName]) -> Bool {
+  encodings.size == names.size and every index, it in encodings { names[index] == name_of(it) }
+}
+
+pub spec fn is_in_output_under(found: Finding, stack: Stack, planted: Marker, bytes: [u8]) -> Bool {
+  are_named(stack.encodings, found.encodings) and every piece in found.pieces {
     piece.start < piece.end <= bytes.size
       and forms.is_written(
         bytes[piece.start..piece.end],
-        found.encodings,
+        stack.encodings,
         planted,
         piece.from,
         piece.to,
@@ -185,7 +195,7 @@ pub spec fn line_at(bytes: [u8], offset: Int) -> Int {
 pub spec fn tells_of(it: Finding, found: Sighting, markers: [Marker], stream: Stream) -> Bool {
   markers.get(found.marker) is some(planted)
     and it.marker == planted.name
-    and it.encodings == found.encodings
+    and are_named(found.encodings, it.encodings)
     and it.shown == found.runs.sum(run => run.to - run.from)
     and is_placed(it, stream)
     and (not sighting.are_in_order(found.runs) or is_counted(it, planted))

@@ -127,6 +127,16 @@ pub spec fn is_byte(chars: [u8], encoding: Encoding, phase: Int, byte: u8, rules
       and (is_unescaped(chars, '\\', byte, rules)
         or (chars is ['\\', char] and is_short_escape(char, byte))
         or (chars is ['\\', ..] and is_long_escape(unwrapped(chars[1..]), byte)))
+
+    // Here a line may also be wrapped just after the backslash. So an encoder of this kind doesn't
+    // continue lines, though a reader may take a line break in that way.
+    :wrapped_backslash => phase == 0
+      and (is_unescaped(chars, '\\', byte, rules)
+        or (chars is ['\\', char]
+          and is_short_escape(char, byte)
+          and (rules is :reader or not is_line_break(char)))
+        or (bare is ['\\', char] and is_short_escape(char, byte))
+        or (bare is ['\\', ..] and is_long_escape(bare[1..], byte)))
   }
 }
 
@@ -197,7 +207,7 @@ pub spec fn is_joint(joint: [u8], encoding: Encoding, phase: Int, next_phase: In
     :base64 => unwrapped(joint).size == 4 - phase
       and every index in 1..3 - phase { unwrapped(joint)[index] == '=' }
 
-    :percent | :backslash => next_phase == 0 and joint.size == 2
+    :percent | :backslash | :wrapped_backslash => next_phase == 0 and joint.size == 2
   }
 }
 

@@ -121,6 +121,14 @@ pub fn Layer.mark(edit self, at: Int, inside: Inside) {
   if not @nodes[at].is_inside_escape() { @nodes[at].inside = inside }
 }
 
+pub fn Layer.clear_marks(edit self, inside: Inside) {
+  for at in 0..@nodes.size {
+    invariant reads_the_same(@nodes, old @nodes)
+
+    if @nodes[at].inside == inside { @nodes[at].inside = :nothing }
+  }
+}
+
 // Whether only the marks differ.
 pub spec fn reads_the_same(nodes: [Node], others: [Node]) -> Bool {
   nodes.size == others.size

@@ -262,10 +262,11 @@ test "a masked value's start is found after anything that looks like the start o
   strays = `% %2 %25 \ \x \x2 \0 \01 \u \u00 \U000000`.words().list()
   stray = strays[rng.below(strays.size)]
 
-  // If no escape comes of it, as in \u001z or \\014, the digits on each side are one number. Then
-  // the start only counts if its mask fits.
-  joins_digits = stray[0] == '\\' and stray[stray.size - 1].is_digit() and head[0].is_digit()
-  is_number = joins_digits and decodings(stray + head, [:backslash]).has(concat([stray, head]))
+  // If no escape comes of it, as in \u001z, the digits on each side are one number, and the start
+  // only counts if its mask fits. Junk that took the stray into an escape would do the same.
+  joins_digits = stray[stray.size - 1].is_digit() and head[0].is_digit()
+  encoding: Encoding = if stray[0] == '%' { :percent } else { :backslash }
+  is_number = joins_digits and decodings(stray + head, [encoding]).has(concat([stray, head]))
   mask = "*".repeat(if is_number { 16 - head.size } else { 4 })
   text = (if joins_digits { ";" } else { "" }) + "{stray}{head}{mask};"
   carrier = hide(text, stack, edit rng, List.filled_by(text.size, at => at))

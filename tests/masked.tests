@@ -189,6 +189,14 @@ test "the end of a wrapped escape isn't taken for the value's start" {
   expect only(search_log(markers, each("%2\n", "\\14\n") + "4****{card[12..]}")).shown == 4
 }
 
+test "a wrapped backslash doesn't hide the escape after it" {
+  var markers = Markers("seed")
+  card = markers.card_number("card")
+
+  // If the line were continued, the next two backslashes would be one escape.
+  expect only(search_log(markers, "\\\n\\\\x34****{card[12..]}", 1)).shown == 5
+}
+
 test "the digits of an escape that's wrapped after its % can't be decoded to an escape" {
   var markers = Markers("seed")
   token = markers.token("token", prefix: "n")

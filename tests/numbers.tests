@@ -152,6 +152,10 @@ test "a piece counts beside a letter, a blank, a line break or an escape" {
   expect only(search_log(markers, "{before}{beside}4108****4351{beside}7")).shown == 8
 }
 
+test "a wrapped escape's digits aren't part of a number" {
+  expect only(search_log(with_card(), "\\\nx224108****4351", 1)).shown == 8
+}
+
 test "a piece that's reported without a mask counts, whatever is beside it" {
   (log, shown) = each(
     ("7410894752****4351", 13),

@@ -59,7 +59,18 @@ spec fn must_start(outer: Layer, encoding: Encoding, at: Int, phase: Int, sieve:
   is_useful_at(outer, encoding, at, phase, sieve) and match encoding {
     :hex | :base64 => goes_on(outer, encoding, at, phase, sieve, sieve.least_size)
     :percent | :backslash => phase == 0 and comes_to_escape(outer, encoding, at)
+    :wrapped_backslash => phase == 0 and may_be_wrapped(outer)
   }
+}
+
+spec fn may_be_wrapped(layer: Layer) -> Bool {
+  any at in 0..layer.nodes.size { is_backslash_at_break(layer, at) }
+}
+
+spec fn is_backslash_at_break(layer: Layer, at: Int) -> Bool {
+  0 <= at < layer.nodes.size
+    and layer.byte(at) == '\\'
+    and forms.is_line_break(layer.byte(layer.next(at)))
 }
 
 // Whether `count` useful bytes can be read from here.
@@ -241,7 +252,7 @@ spec fn decodes_to(outer: Layer, encoding: Encoding, at: Int, phase: Int, plain:
 }
 
 // What an encoder wrote in the outer layer is in the decoded one, unless encoding left it as it
-// was.
+// was, or it has no wrapped escape and so can be read more simply.
 pub proof fn encoded_is_reading(
   inner: Layer,
   outer: Layer,
@@ -255,6 +266,8 @@ pub proof fn encoded_is_reading(
   require has_every_start(inner.nodes, outer, encoding, sieve), outer.leads(first, last)
   require forms.encodes(outer.text(first, last), encoding, plain.phase, plain.text, :encoder)
   require plain.text != outer.text(first, last), plain.text.size >= sieve.least_size
+  require encoding is not :wrapped_backslash
+    or not forms.encodes(outer.text(first, last), :backslash, plain.phase, plain.text, :encoder)
   require every byte in plain.text { byte < 128 and sieve.is_useful[byte] }
 
   claim any at in 1..inner.nodes.size { spells(inner, at, plain.text) }
@@ -291,8 +304,10 @@ proof fn encoded_is_decoded(
 
   decreases plain.size
 
+  is_uncut = encoding is :wrapped_backslash and not may_be_wrapped(outer)
   if plain.size == 1 {
     byte_is_token(outer, encoding, first, last, u8(phase), plain[0])
+    if is_uncut { uncut_is_backslash(outer, first, last, phase, plain[0]) }
     return
   }
 
@@ -311,7 +326,23 @@ proof fn encoded_is_decoded(
       joint_is_crossed(outer, encoding, first, u8(phase), token, next, u8(cut.next_phase))
       prove decodes_to(outer, encoding, first, phase, plain)
     }
+
+    if is_uncut {
+      uncut_is_backslash(outer, first, end, phase, plain[0])
+      prove forms.is_cut(text, :backslash, phase, plain, :encoder, cut)
+    }
   }
+}
+
+proof fn uncut_is_backslash(outer: Layer, first: Int, last: Int, phase: Int, byte: u8) {
+  require outer.leads(first, last), not may_be_wrapped(outer)
+  require forms.is_byte(outer.text(first, last), :wrapped_backslash, phase, byte, :encoder)
+
+  claim forms.is_byte(outer.text(first, last), :backslash, phase, byte, :encoder)
+
+  prove not is_backslash_at_break(outer, first)
+
+  forms.uncut_is_backslash(outer.text(first, last), phase, byte)
 }
 
 spec fn is_read_as(
@@ -322,10 +353,15 @@ spec fn is_read_as(
   phase: Int,
   plain: [u8],
 ) -> Bool {
-  decodes_to(outer, encoding, first, phase, plain)
-    and (encoding is :hex | :base64
-      or (phase == 0
-        and (comes_to_escape(outer, encoding, first) or plain == outer.text(first, last))))
+  spec text = outer.text(first, last)
+
+  decodes_to(outer, encoding, first, phase, plain) and match encoding {
+    :hex | :base64 => true
+    :percent | :backslash =>
+      phase == 0 and (comes_to_escape(outer, encoding, first) or plain == text)
+    :wrapped_backslash => phase == 0
+      and (may_be_wrapped(outer) or forms.encodes(text, :backslash, phase, plain, :encoder))
+  }
 }
 
 proof fn decoded_goes_on(

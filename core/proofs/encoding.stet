@@ -74,12 +74,15 @@ pub proof fn token_is_byte(layer: Layer, encoding: Encoding, at: Int, phase: Pha
     }
     :percent => if token.last != at { hops_are_unwrapped(layer, at, 2) }
     :backslash => if token.last != at { escape_is_byte(layer, at, phase, token) }
+    :wrapped_backslash => if read_backslash(layer, at, layer.hop(at), phase) == token {
+      if layer.byte(at) == '\\' { wrapped_is_byte(layer, at, phase, token) }
+    }
   }
 }
 
 proof fn escape_is_byte(layer: Layer, at: Int, phase: Phase, token: Token) {
   require dead_end < at < layer.nodes.size, layer.byte(at) == '\\'
-  require read_backslash(layer, at, phase) == token, token.byte < 128
+  require read_backslash(layer, at, layer.next(at), phase) == token, token.byte < 128
 
   claim layer.leads(at, token.last)
   claim forms.is_byte(layer.text(at, token.last), :backslash, phase, token.byte, :reader)
@@ -106,6 +109,52 @@ proof fn escape_is_byte(layer: Layer, at: Int, phase: Phase, token: Token) {
   }
 }
 
+proof fn wrapped_is_byte(layer: Layer, at: Int, phase: Phase, token: Token) {
+  require dead_end < at < layer.nodes.size, layer.byte(at) == '\\'
+  require read_backslash(layer, at, layer.hop(at), phase) == token, token.byte < 128
+
+  claim layer.leads(at, token.last)
+  claim forms.is_byte(layer.text(at, token.last), :wrapped_backslash, phase, token.byte, :reader)
+
+  letter = layer.hop(at)
+  if layer.byte(letter) is 'x' | '0'..='9' {
+    hops_are_unwrapped(layer, at, 3)
+    prove layer.hopped(at, 3)[1..] == layer.hopped(letter, 2)
+    prove forms.unwrapped(layer.text(at, token.last))[1..] == layer.hopped(at, 3)
+  } else if read_code_point(layer, letter) is some((code, last)) {
+    prove code == token.byte and last == token.last and phase == 0
+    prove every size in 1..=8 {
+      if is_code_point(layer, letter, size, code) and last == layer.hops(letter, size) {
+        layer.leads(at, last)
+          and forms.unwrapped(layer.text(at, last)) is ['\\', ..]
+          and forms.is_long_escape(forms.unwrapped(layer.text(at, last))[1..], code)
+      }
+    } by {
+      code_point_is_escape(layer, letter, size, code)
+      prove layer.hopped(letter, size)[size - 1] == layer.byte(last)
+      prove last != dead_end and not forms.is_blank(layer.byte(last))
+      body_is_unwrapped(layer, at, size)
+    }
+  } else if not forms.is_blank(layer.byte(letter)) {
+    hops_are_unwrapped(layer, at, 1)
+  }
+}
+
+proof fn body_is_unwrapped(layer: Layer, at: Int, size: Int) {
+  require dead_end < at < layer.nodes.size, layer.byte(at) == '\\', size >= 0
+
+  spec letter = layer.hop(at)
+  spec last = layer.hops(letter, size)
+  spec bare = forms.unwrapped(layer.text(at, last))
+
+  require last != dead_end, not forms.is_blank(layer.byte(last))
+
+  claim layer.leads(at, last) and bare is ['\\', ..]
+  claim bare[1..] == [layer.byte(letter)] + layer.hopped(letter, size)
+
+  hops_are_unwrapped(layer, at, size + 1)
+}
+
 // What an encoder wrote for a byte is read as that byte.
 pub proof fn byte_is_token(
   layer: Layer,
@@ -125,6 +174,7 @@ pub proof fn byte_is_token(
   hops_unwrap(layer, at, last)
   if encoding is :base64 { base64_agrees(layer, at, phase, byte) }
   if encoding is :backslash and at != last { escape_is_token(layer, at, last, byte) }
+  if encoding is :wrapped_backslash and at != last { wrapped_is_token(layer, at, last, byte) }
 }
 
 proof fn escape_is_token(layer: Layer, at: Int, last: Int, byte: u8) {
@@ -140,6 +190,30 @@ proof fn escape_is_token(layer: Layer, at: Int, last: Int, byte: u8) {
   body = forms.unwrapped(layer.text(letter, last))
   if letter != last {
     hops_unwrap(layer, letter, last)
+    prove forms.is_long_escape(body, byte)
+    if layer.byte(letter) is 'u' | 'U' {
+      code_point_is_escape(layer, letter, body.size - 1, byte)
+      prove is_code_point(layer, letter, body.size - 1, byte)
+    } else {
+      prove body[1..] == layer.hopped(letter, 2) and body == layer.hopped(at, 3)
+    }
+  }
+}
+
+proof fn wrapped_is_token(layer: Layer, at: Int, last: Int, byte: u8) {
+  require layer.leads(at, last), at != last, byte < 128
+  require forms.is_byte(layer.text(at, last), :wrapped_backslash, 0, byte, :encoder)
+
+  claim read_token(layer, :wrapped_backslash, at, 0) is some(token)
+    and token.byte == byte
+    and token.last == last
+
+  letter = layer.hop(at)
+  bare = forms.unwrapped(layer.text(at, last))
+  hops_unwrap(layer, at, last)
+  if bare.size > 2 {
+    body = bare[1..]
+    prove body == [layer.byte(letter)] + layer.hopped(letter, body.size - 1)
     prove forms.is_long_escape(body, byte)
     if layer.byte(letter) is 'u' | 'U' {
       code_point_is_escape(layer, letter, body.size - 1, byte)
@@ -178,7 +252,7 @@ pub proof fn joint_is_crossed(
       if layer.leads(last, next) { hops_unwrap(layer, last, next) }
       if layer.hops(last, 3 - phase) == next { hops_are_unwrapped(layer, last, 3 - phase) }
     }
-    :percent | :backslash => {}
+    :percent | :backslash | :wrapped_backslash => {}
   }
 }
 

@@ -189,6 +189,19 @@ proof fn byte_is_bounded(chars: [u8], encoding: Encoding, phase: Int, byte: u8, 
   only_blanks_are_lost(chars, false)
 }
 
+// The two kinds of backslash escape only differ where a line break follows the backslash.
+pub proof fn uncut_is_backslash(chars: [u8], phase: Int, byte: u8) {
+  require is_byte(chars, :wrapped_backslash, phase, byte, :encoder)
+  require chars is not ['\\', '\r' | '\n', ..]
+
+  claim is_byte(chars, :backslash, phase, byte, :encoder)
+
+  if chars.size > 2 {
+    prove unwrapped(chars)[1..] == without_wraps(chars[1..], false)
+    only_blanks_are_lost(chars[2..], false)
+  }
+}
+
 proof fn joint_is_syntax(joint: [u8], encoding: Encoding, phase: Int, next_phase: Int) {
   require is_joint(joint, encoding, phase, next_phase), 0 <= phase < 3
 

@@ -128,6 +128,14 @@ spec fn is_under_at(
   is_whole_at(layer, spot, marker, depth)
     and spot.encodings.first() == encoding
     and not forms.is_whole(layer.text(spot.first, spot.last), spot.encodings[1..], marker)
+    and (encoding is not :wrapped_backslash
+      or not forms.is_whole(layer.text(spot.first, spot.last), continued(spot).encodings, marker))
+}
+
+// The same spot, with `backslash` for its outermost encoding.
+spec fn continued(spot: Spot) -> Spot {
+  if spot.encodings.is_empty() { return spot }
+  Spot { ..spot, encodings: [Encoding.backslash] + spot.encodings[1..] }
 }
 
 // A marker that starts in a block ends in it, since it has no byte that could end one.
@@ -185,11 +193,14 @@ proof fn idle_encodings_come_off(layer: Layer, spot: Spot, marker: Marker, depth
   require is_whole_at(layer, spot, marker, depth)
 
   claim is_plain_or_under(layer, marker, depth)
-  decreases spot.encodings.size
+  decreases spot.encodings.size * 2 + if spot.encodings is [:wrapped_backslash, ..] { 1 } else { 0 }
 
   outermost = spot.encodings.first() else return
-  if not is_under_at(layer, spot, outermost, marker, depth) {
-    idle_encodings_come_off(layer, Spot { ..spot, encodings: spot.encodings[1..] }, marker, depth)
+  inside = Spot { ..spot, encodings: spot.encodings[1..] }
+  if is_whole_at(layer, inside, marker, depth) {
+    idle_encodings_come_off(layer, inside, marker, depth)
+  } else if not is_under_at(layer, spot, outermost, marker, depth) {
+    idle_encodings_come_off(layer, continued(spot), marker, depth)
   }
 }
 
@@ -222,6 +233,19 @@ proof fn under_is_inside(
       }
     } by {
       forms.written_is_bounded(plain.text, rest, marker, 0, marker.value.size, :encoder)
+      if forms.encodes(text, :backslash, plain.phase, plain.text, :encoder) {
+        prove continued(spot).encodings[1..] == rest
+        forms.one_goes_on(
+          text,
+          continued(spot).encodings,
+          plain,
+          marker,
+          0,
+          marker.value.size,
+          :encoder,
+        )
+      }
+
       decode.encoded_is_reading(inner, outer, encoding, sieve, spot.first, spot.last, plain)
       prove every first in 1..inner.nodes.size {
         every last in first..inner.nodes.size {
