@@ -29,7 +29,8 @@
   `a****wxyz` isn't flagged, since that `a` could end any word.
 - Findings are in the order of each destination's first write, and then by offset.
 - If a leak can be read in several ways, the finding is the one that shows the most, then has the
-  fewest pieces, and then the fewest encodings. So a layer that changed nothing isn't listed.
+  fewest pieces, and then the fewest encodings. So a layer that changed nothing isn't listed. A
+  wrapped escape wins over a continued line that shows as much.
 - A neighboring character that happens to be the value's next one is counted as shown. So is one
   that fits just past a mask, even if it's what's left of an escape.
 - In base64, a finding covers each character that holds any of the value's bits.

@@ -7,8 +7,9 @@ import ./forms
 import ./layer { Layer, Phase, dead_end, hops_are_unwrapped, hops_unwrap, join, skips_to }
 
 // A line break just after a backslash may be a continued line, as `backslash` has it, or else cut
-// an escape in two. Nothing says which, so the search takes those for two encodings.
-pub type Encoding = hex | base64 | percent | backslash | wrapped_backslash
+// an escape in two. Nothing says which, so the search takes those for two encodings. If both show
+// as much, the earlier one is reported.
+pub type Encoding = hex | base64 | percent | wrapped_backslash | backslash
 
 // What a finding calls an encoding.
 pub type EncodingName = hex | base64 | percent | backslash

@@ -12,6 +12,10 @@ fn token_marker() -> Marker {
   Marker.new("token", `4"7[1;9<0~35`, shape, Policy {})
 }
 
+fn as_reported(found: Sighting) -> (Int, List<sighting.Run>, List<encoding.EncodingName>) {
+  (found.marker, found.runs, found.encodings.map(encoding.name_of))
+}
+
 test "cutting the output wherever a block may end changes nothing" (stack: Stack, seed: u64) {
   var rng = random.new(seed)
   markers = if rng.chance(0.5) { [card_marker()][..] } else { [token_marker(), card_marker()][..] }
@@ -26,7 +30,8 @@ test "cutting the output wherever a block may end changes nothing" (stack: Stack
 
   in_one_block = find_leaks(markers, log, stack.size, least_block_size: log.size)
   expect in_one_block.any(found => found.shown() == value.size)
-  expect find_leaks(markers, log, stack.size, least_block_size: 0) == in_one_block
+  in_blocks = find_leaks(markers, log, stack.size, least_block_size: 0)
+  expect in_blocks.map(as_reported) == in_one_block.map(as_reported)
 }
 
 test "a block doesn't end at anything that can part a value's characters" {

@@ -60,6 +60,14 @@ test "a short escape is read when it's wrapped after its backslash" {
   expect whole_place(markers, log, 1) == ([:backslash], 0, log.size)
 }
 
+test "a finding takes in all of a wrapped escape that begins with the character it stands for" {
+  var markers = Markers("seed 1")
+  token = markers.token("token", size: 40, alphabet: "01")
+  piece = token.trim_chars(ascii_set("1"))
+  log = piece[..piece.size - 1] + "\\\n060"
+  expect only(search_log(markers, log)).end == log.size
+}
+
 test "an escaped blank is read when it's wrapped after its backslash" {
   var markers = Markers("seed")
   card = markers.card_number("card")
