@@ -18,8 +18,10 @@ type Load =
   | blank_lines
   | escaped_blanks
   | repeated_base64
+  | wrapped_escapes
+  | number_ends
 
-fn piece_of(load: Load, edit rng: Rng) -> List<u8> {
+fn piece_of(load: Load, card: Str, edit rng: Rng) -> List<u8> {
   id = rng.below(1_000_000)
   match load {
     :json_log => concat([
@@ -41,6 +43,8 @@ fn piece_of(load: Load, edit rng: Rng) -> List<u8> {
     :blank_lines => concat(["\n".repeat(100)])
     :escaped_blanks => concat(["%20".repeat(100)])
     :repeated_base64 => concat(["V".repeat(100)])
+    :wrapped_escapes => concat(["make {id} \\\n  --in C:\\\\\\\n\\temp \\x41\\\nx42 "])
+    :number_ends => concat(["order {id}{card[..4]} **** {card[12..]}{id}\n"])
   }
 }
 
@@ -56,13 +60,13 @@ fn main() -> u8 {
 
   var markers = Markers("bench"), rng = random.new(1)
   password = markers.password("leaked")
-  _ = markers.card_number("card")
+  card = markers.card_number("card")
   for number in 2..count { _ = markers.token("token {number}") }
 
   for load in Load.all {
     var output = Output(), size = 0
     while size < kilobytes * 1000 {
-      piece = piece_of(load, edit rng)
+      piece = piece_of(load, card, edit rng)
       output.write("log", piece)
       size += piece.size
     }
