@@ -340,8 +340,6 @@ proof fn uncut_is_backslash(outer: Layer, first: Int, last: Int, phase: Int, byt
 
   claim forms.is_byte(outer.text(first, last), :backslash, phase, byte, :encoder)
 
-  prove not is_backslash_at_break(outer, first)
-
   forms.uncut_is_backslash(outer.text(first, last), phase, byte)
 }
 

@@ -196,10 +196,7 @@ pub proof fn uncut_is_backslash(chars: [u8], phase: Int, byte: u8) {
 
   claim is_byte(chars, :backslash, phase, byte, :encoder)
 
-  if chars.size > 2 {
-    prove unwrapped(chars)[1..] == without_wraps(chars[1..], false)
-    only_blanks_are_lost(chars[2..], false)
-  }
+  if chars.size > 2 { only_blanks_are_lost(chars[2..], false) }
 }
 
 proof fn joint_is_syntax(joint: [u8], encoding: Encoding, phase: Int, next_phase: Int) {

@@ -234,7 +234,6 @@ proof fn under_is_inside(
     } by {
       forms.written_is_bounded(plain.text, rest, marker, 0, marker.value.size, :encoder)
       if forms.encodes(text, :backslash, plain.phase, plain.text, :encoder) {
-        prove continued(spot).encodings[1..] == rest
         forms.one_goes_on(
           text,
           continued(spot).encodings,
