@@ -175,6 +175,14 @@ test "a piece with a dot put into it is one piece" {
   expect places(markers, "4108 ***2482.43517") == [("4108************", 0, 4)]
 }
 
+test "a value with a dot put into it is found whole, even between two digits" (seed: u64) {
+  var rng = random.new(seed), markers = Markers(seed.le_bytes())
+  value = plant(edit markers, rng.below(3), Policy {})
+  for at in 1..16 {
+    expect only(search_log(markers, "7{value[..at]}.{value[at..]}7", 0)).is_complete()
+  }
+}
+
 test "a fixed-width record counts if it shows only one end, whatever digit comes next" {
   markers = with_card(Policy { allow_first: each(0, 1), allow_last: each(0, 1) })
   digit = each(0..10)
