@@ -1,5 +1,5 @@
 // Passes over a short piece beside a mask, if it's only one end of a longer number. Here a piece is
-// one run, or several that have only a decimal point between them, as in 4108.9475.
+// one run, or several with a dot between them that hides nothing, as in 4108.9475.
 
 import ./judge
 import ./layer { Layer }
@@ -37,7 +37,7 @@ pub fn Numbers.bounds(
   }
 
   marker = markers[index]
-  is_parted = runs[..runs.size - 1].map(run => not neighbors.has_point_after(layer, run.last))
+  is_parted = List.filled_by(runs.size - 1, at => not are_joined(layer, runs[at], runs[at + 1]))
   head_size = (is_parted.find(true) else is_parted.size) + 1
   tail_start = (is_parted.find_last(true) else -1) + 1
 
@@ -48,7 +48,7 @@ pub fn Numbers.bounds(
   }
 
   head = Ending { marker: index, last: runs[head_size - 1].last }
-  after = mask.read_mask(layer, mask.next_after(layer, head.last), marker.value.size)
+  after = mask_after(layer, runs[head_size - 1], marker.value.size)
   if (@pieces.has(head)
         or (after is not none and @around.before(layer, runs[0].first).is_in_number))
       and not judge.is_leak(runs[..head_size], :open, marker, markers) {
@@ -62,6 +62,14 @@ pub fn Numbers.bounds(
   }
 
   (least, most)
+}
+
+fn are_joined(layer: Layer, run: Run, next: Run) -> Bool {
+  run.to == next.from and mask_after(layer, run, 2) is some(it) and it.is_dots and it.size == 1
+}
+
+fn mask_after(layer: Layer, run: Run, enough: Int) -> Mask? {
+  mask.read_mask(layer, mask.next_after(layer, run.last), enough)
 }
 
 // Whether the last piece goes on into a number, and its mask isn't the size of what it hides.
