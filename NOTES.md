@@ -16,7 +16,8 @@
    limit is a value that needs a continued line and a wrapped escape in the same layer.
 2. How the output was cut into writes never changes what's found.
 3. A fragment that I allowed is never flagged. Nor is it made into a leak by the end of a longer
-   number beside its mask, unless that mask has just as many characters as it would hide.
+   number beside its mask, unless that mask has just as many characters as it would hide, or the
+   rest of the number is an escape's digits.
 4. Every finding points at exactly the bytes that hold the secret, in the output as I handed it in.
 5. A finding counts only characters that can be read in the output, and one leak is one finding.
 6. The same random numbers give me the same values, and no two markers have the same value.

@@ -140,8 +140,16 @@ pub spec fn is_in_output(found: Finding, planted: Marker, bytes: [u8]) -> Bool {
 
 pub spec data Stack { encodings: List<Encoding> }
 
+// This doesn't use `name_of`, so that a slip there is caught.
 pub spec fn are_named(encodings: [Encoding], names: [EncodingName]) -> Bool {
-  encodings.size == names.size and every index, it in encodings { names[index] == name_of(it) }
+  encodings.size == names.size and every index, it in encodings {
+    match names[index] {
+      :hex => it is :hex
+      :base64 => it is :base64
+      :percent => it is :percent
+      :backslash => it is :backslash | :wrapped_backslash
+    }
+  }
 }
 
 pub spec fn is_in_output_under(found: Finding, stack: Stack, planted: Marker, bytes: [u8]) -> Bool {
