@@ -1,14 +1,7 @@
 # Notes
 
 ## Open questions about the spec
-- **Is a number still one number if only some of it is escaped?** Each layer is judged by itself, and
-  an escape's digits aren't part of a number. So `%314108 ****4351` and `03%2E4108 ****4351` are
-  flagged as they stand, though they decode to longer numbers. A number that's encoded all one way
-  is read whole.
-- **Is an escaped blank that's wrapped after its backslash a wrapped escape?** Its blank can't be told
-  from indentation, so it's read as a continued line, which shows the same value. A value that has
-  one, and another escape that's wrapped there too, needs both readings. It's only missed if what
-  follows that blank could go on an escape, as a `\` or three octal digits could.
+None.
 
 ## Rules that must always hold
 1. If my whole secret reached a destination, under any supported encodings up to the depth that I
@@ -21,6 +14,10 @@
 4. Every finding points at exactly the bytes that hold the secret, in the output as I handed it in.
 5. A finding counts only characters that can be read in the output, and one leak is one finding.
 6. The same random numbers give me the same values, and no two markers have the same value.
+7. If my whole secret is in a framing's joined payloads, under encodings up to my depth, I'm told so,
+   wherever the frames and writes were cut.
+8. A framing never hides a leak: whatever is found without it is still reported, alone or within a
+   finding that shows at least as much.
 
 ## Other rules
 - A policy belongs to its marker, and is the same for every destination.
@@ -31,7 +28,8 @@
 - Findings are in the order of each destination's first write, and then by offset.
 - If a leak can be read in several ways, the finding is the one that shows the most, then has the
   fewest pieces, and then the fewest encodings. So a layer that changed nothing isn't listed. A
-  wrapped escape wins over a continued line that shows as much.
+  wrapped escape wins over a continued line that shows as much. After that, the fewest framings win,
+  and then the earliest declared, with a dump last.
 - A neighboring character that happens to be the value's next one is counted as shown. So is one
   that fits just past a mask, even if it's what's left of an escape.
 - In base64, a finding covers each character that holds any of the value's bits.
@@ -58,6 +56,10 @@
 - Where a mask has to be the size of what it hides, that's what lies between its two pieces. So
   `order 14108 ************4351` isn't flagged. A character or two on its other side, which could be
   chance, don't stop it from hiding all the rest, unless they're allowed and aren't in a number.
+- A number that's only partly escaped isn't read whole, since each layer is judged by itself. So
+  `%314108 ****4351` and `03%2E4108 ****4351` are flagged.
+- A value with an escaped blank that's wrapped after its backslash, and another escape that's wrapped
+  there too, is only missed if what follows that blank could go on an escape, as a `\` could.
 - Escapes are told from the left. The digits of a broken one, such as `\u001z`, are ordinary digits,
   and so are those of one that starts inside another.
 - One dot between two digits never stands for a hidden character. A value may go on past one, with
@@ -78,3 +80,13 @@
 - Values are visible ASCII, and `* x X # . - +` are never drawn, so they can't be taken for masks or
   separators.
 - A `+` is never decoded to a space. It's accepted between hex bytes, card groups and masks.
+- A record's payload runs to the next closing, or else to the end, and the next opening is sought
+  after that closing. A closing that begins with `"` doesn't count just after an odd number of the
+  payload's backslashes.
+- A chunk begins at a line's start, outside any other chunk. Whatever isn't a whole chunk of the
+  right size is passed over. For chunks and rows, only a line feed ends a line.
+- A dump's row is an offset of 4 to 16 hex digits, perhaps with `0x` before and `:` or `|` after, and
+  then as many groups of 2 or 4 hex digits as fit in 16 bytes, each after one or two spaces. No ASCII
+  letter or digit touches an offset or a group, and offsets aren't checked. A line's row is the one
+  with most bytes, and the first in a tie.
+- A part that a framed finding includes isn't reported again, but a copy between its spans is.
