@@ -1,0 +1,44 @@
+// Picks out the payloads that a framing has put its own text between.
+
+import ./span { Span }
+
+// Records hold their opening and their closing text.
+pub type Framing = records(Text, Text)
+
+// Where the payloads are, in order. Some may be empty.
+pub fn payloads(bytes: [u8], framing: Framing) -> List<Span> {
+  match framing {
+    :records(opening, closing) => record_payloads(bytes, opening, closing)
+  }
+}
+
+fn record_payloads(bytes: [u8], opening: [u8], closing: [u8]) -> List<Span> {
+  require not opening.is_empty() and not closing.is_empty()
+
+  var spans = List<Span>(), at = 0
+  while at < bytes.size and bytes[at..].find_bytes(opening) is some(skipped) {
+    start = at + skipped + opening.size
+    end = start + record_size(bytes[start..], closing)
+    spans.push(Span { start, end })
+    at = end + closing.size
+  }
+
+  spans
+}
+
+// The size of the payload that the text begins with.
+fn record_size(text: [u8], closing: [u8]) -> Int {
+  var at = 0
+  while text[at..].find_bytes(closing) is some(skipped) {
+    end = at + skipped
+    if closing[0] != '"' or not is_escaped(text, end) { return end }
+    at = end + 1
+  }
+
+  text.size
+}
+
+fn is_escaped(text: [u8], at: Int) -> Bool {
+  first_backslash = (text[..at].find_last_where(byte => byte != '\\') else -1) + 1
+  (at - first_backslash) % 2 == 1
+}
