@@ -5,18 +5,23 @@ pub module
 import ./core/encoding
 import ./core/finding
 import ./core/forms
+import ./core/framing
 import ./core/marker { Marker }
 import ./core/output
-import ./core/search
+import ./core/reading
+import ./core/span
 import ./core/values { Shape }
 
 pub type Policy = marker.Policy
 pub type PieceSize = marker.PieceSize
 pub type Problem = marker.Problem
 pub type Output = output.Output
+pub type Framing = framing.Framing
+pub type EmptyDelimiter = framing.EmptyDelimiter
 pub type Finding = finding.Finding
 pub type Leaked = finding.Leaked
 pub type Piece = finding.Piece
+pub type Span = span.Span
 pub type Encoding = encoding.EncodingName
 pub type WriteRange = output.WriteRange
 
@@ -107,8 +112,9 @@ fn Markers.plant(edit self, name: Str, shape: Shape, policy: Policy) -> Text fai
   value
 }
 
-// Finds each place where a marker reached a destination, under up to `depth` encodings. The
-// findings are in the order of the destinations' first writes, and then of their offsets.
+// Finds each place where a marker reached a destination, across any framings and under up to
+// `depth` encodings. The findings are in the order of the destinations' first writes, and then of
+// their offsets.
 pub fn Markers.search(self, written: Output, depth: Size = default_depth) -> List<Finding> {
   claim every found in result { finding.shows_secret(found, @planted) }
 
@@ -126,8 +132,9 @@ pub fn Markers.search(self, written: Output, depth: Size = default_depth) -> Lis
 
   var findings = List<Finding>()
   for destination, stream in output.streams_of(written) {
-    sightings = search.find_leaks(@planted, stream.bytes, depth)
-    findings.append(finding.describe(sightings, @planted, destination, stream))
+    stacks = output.stacks_of(written, destination)
+    readings = reading.find_leaks(@planted, stream.bytes, stacks, depth)
+    findings.append(finding.describe(readings, @planted, destination, stream))
   }
 
   findings

@@ -2,16 +2,20 @@
 
 import ./encoding { Encoding, EncodingName, name_of }
 import ./forms
+import ./framing { Framing }
 import ./marker { Marker }
 import ./output { Stream, WriteRange }
+import ./reading { Reading }
 import ./sighting { Sighting }
+import ./span { Span }
 
 // One leak of one marker. Offsets count bytes from 0, and an end is just past the last byte.
 pub data Finding {
   marker: Text,
   destination: Text,
 
-  // What has to be decoded to read it, from the outside in.
+  // What has to be taken off and then decoded to read it, each from the outside in.
+  framings: List<Framing>,
   encodings: List<EncodingName>,
 
   // How many of the value's characters showed, how many it has, and the value with a * in place of
@@ -25,14 +29,18 @@ pub data Finding {
   end: Size,
   line: Int,
 
-  // The same bytes, in the writes that they came in.
+  // The ranges from `start` to `end`, with the framing left out.
+  spans: List<Span>,
+
+  // The spans' bytes, in the writes that they came in.
   writes: List<WriteRange>,
 
   // The runs of characters that showed. There's more than one if a mask hid the value's middle.
   pieces: List<Piece>,
 }
 
-// The value's characters from `from` up to `to`, which are in the bytes from `start` up to `end`.
+// The value's characters from `from` up to `to`, which are in the bytes from `start` up to `end`,
+// leaving out any framing.
 pub data Piece { from: Size, to: Size, start: Size, end: Size }
 
 pub fn Finding.is_complete(self) -> Bool { @shown == @size }
@@ -46,7 +54,9 @@ Finding is Shown {
       @encodings.map(it => it.name).join(" > ")
     }
 
-    "{@marker} reached {@destination}, line {@line}, bytes {@start}..{@end}, as {form}: "
+    labels = @framings.map(framing.label)
+    across = if labels.is_empty() { "" } else { "across {labels.join(" > ")}, " }
+    "{@marker} reached {@destination}, line {@line}, bytes {@start}..{@end}, {across}as {form}: "
       + "{amount} characters ({@visible})"
   }
 }
@@ -61,28 +71,28 @@ Leaked is Shown {
   }
 }
 
-// The sightings have to be in order, so that the lines are only counted once.
+// The readings have to be in order, so that the lines are only counted once.
 pub fn describe(
-  sightings: [Sighting],
+  readings: [Reading],
   markers: [Marker],
   destination: Str,
   stream: Stream,
 ) -> List<Finding> {
-  claim if sightings.all(found => found.shows_secret(markers)) {
+  claim if readings.all(it => it.found.shows_secret(markers)) {
     result.all(it => shows_secret(it, markers))
   }
 
-  claim result.size == sightings.size
+  claim result.size == readings.size
   claim every index, it in result {
-    it.destination == destination and tells_of(it, sightings[index], markers, stream)
+    it.destination == destination and tells_of(it, readings[index].found, markers, stream)
   }
 
   var findings = List<Finding>(), line = 1, counted = 0
-  for done, found in sightings {
+  for done, Reading { found, framings, spans } in readings {
     invariant 0 <= counted <= stream.bytes.size and line == line_at(stream.bytes, counted)
     invariant findings.size == done
     invariant every index, it in findings {
-      it.destination == destination and tells_of(it, sightings[index], markers, stream)
+      it.destination == destination and tells_of(it, readings[index].found, markers, stream)
     }
 
     marker = markers[found.marker]
@@ -93,6 +103,7 @@ pub fn describe(
     findings.push(Finding {
       marker: marker.name,
       destination,
+      framings,
       encodings: found.encodings.map(name_of),
       shown: found.shown(),
       size: marker.value.size,
@@ -100,7 +111,8 @@ pub fn describe(
       start,
       end,
       line,
-      writes: stream.writes_between(start, end),
+      spans,
+      writes: stream.writes_in(spans),
       pieces: found.runs.map(run => Piece {
         from: run.from,
         to: run.to,

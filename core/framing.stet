@@ -5,6 +5,20 @@ import ./span { Span }
 // Records hold their opening and their closing text.
 pub type Framing = records(Text, Text)
 
+// What a finding's text calls it.
+pub table label(framing: Framing) -> Str { :records(_, _) => "records" }
+
+// Why a declaration was refused.
+pub data EmptyDelimiter {}
+
+EmptyDelimiter is Shown {
+  fn text(self) -> Text { "a record's opening and closing can't be empty" }
+}
+
+pub fn has_empty_delimiter(framing: Framing) -> Bool {
+  framing is :records(opening, closing) and (opening.is_empty() or closing.is_empty())
+}
+
 // Where the payloads are, in order. Some may be empty.
 pub fn payloads(bytes: [u8], framing: Framing) -> List<Span> {
   match framing {

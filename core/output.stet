@@ -1,7 +1,10 @@
 // What a test's program wrote, and where each write began.
 
-// All that was written to each named destination, such as a log or a reply.
-pub type Output { streams: Map<Text, Stream> }
+import ./framing { EmptyDelimiter, Framing }
+import ./span { Span }
+
+// All that was written to each named destination, such as a log or a reply, and how it's framed.
+pub type Output { streams: Map<Text, Stream>, declarations: Map<Text, List<List<Framing>>> }
 
 // The writes to one destination, joined, so that a search can't tell how they were cut.
 pub type Stream { pub readonly bytes: List<u8> = [], write_ends: List<Size> = [] }
@@ -13,7 +16,7 @@ pub type Stream { pub readonly bytes: List<u8> = [], write_ends: List<Size> = []
 // The bytes from `start` up to `end` of one write. A destination's writes are numbered from 0.
 pub data WriteRange { write: Size, start: Size, end: Size }
 
-pub fn Output.new() -> Output { Output { streams: Map() } }
+pub fn Output.new() -> Output { Output { streams: Map(), declarations: Map() } }
 
 // Records one write, which may be text or any bytes.
 pub fn Output.write(edit self, destination: Str, bytes: [u8]) {
@@ -33,6 +36,15 @@ pub fn Output.write(edit self, destination: Str, bytes: [u8]) {
   @streams.get_or_insert(destination, Stream {}).add(bytes)
 }
 
+// Has a search look across some framings of a destination, from the outside in. This may come
+// before or after the writes, and each of a destination's declarations is searched by itself.
+pub fn Output.declare(edit self, destination: Str, framings: [Framing]) fails EmptyDelimiter {
+  if framings.any(framing.has_empty_delimiter) { fail EmptyDelimiter {} }
+  if framings.is_empty() { return }  // That's searched anyway.
+
+  @declarations.get_or_insert(destination, []).push_unique(framings)
+}
+
 // All that was written to a destination. A finding's offsets count from the start of this.
 pub fn Output.bytes(self, destination: Str) -> [u8]? { (try @streams.get(destination)).bytes }
 
@@ -43,6 +55,11 @@ spec fn Output.write_ends(self, destination: Str) -> [Size] {
 // The destinations, in the order of their first writes. As a method, this would be open to users.
 pub fn streams_of(output: Output) -> read Map<Text, Stream> { output.streams }
 
+// The stacks of framings that a destination is searched across, in the order that settles a tie.
+pub fn stacks_of(output: Output, destination: Str) -> List<List<Framing>> {
+  output.declarations.get(destination) else []
+}
+
 fn Stream.add(edit self, bytes: [u8]) {
   claim @bytes == old @bytes + bytes and @write_ends == old @write_ends + [@bytes.size]
 
@@ -50,8 +67,15 @@ fn Stream.add(edit self, bytes: [u8]) {
   @write_ends.push(@bytes.size)
 }
 
+// The parts of the writes that make up some spans.
+pub fn Stream.writes_in(self, spans: [Span]) -> List<WriteRange> {
+  var ranges = List<WriteRange>()
+  for it in spans { ranges.append(@writes_between(it.start, it.end)) }
+  ranges
+}
+
 // The parts of the writes that make up the bytes from `start` up to `end`.
-pub fn Stream.writes_between(self, start: Size, end: Size) -> List<WriteRange> {
+fn Stream.writes_between(self, start: Size, end: Size) -> List<WriteRange> {
   require start < end <= @bytes.size
 
   claim @is_traced(result, start, end)

@@ -135,6 +135,6 @@ fn is_same_leak(a: Sighting, b: Sighting) -> Bool {
 }
 
 // The best view shows the most, and then is the simplest to explain.
-fn rank(found: Sighting) -> (Int, Int, Int) {
+pub fn rank(found: Sighting) -> (Int, Int, Int) {
   (found.shown(), -found.runs.size, -found.encodings.size)
 }

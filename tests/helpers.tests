@@ -1,4 +1,4 @@
-import canary { Finding, Markers, Output }
+import canary { Finding, Framing, Markers, Output }
 
 // Searches a log that was written all at once.
 pub fn search_log(
@@ -8,6 +8,19 @@ pub fn search_log(
 ) -> List<Finding> {
   var output = Output()
   output.write("log", log)
+  markers.search(output, depth)
+}
+
+// The same, with some declarations.
+pub fn search_framed(
+  markers: Markers,
+  log: [u8],
+  declarations: [List<Framing>],
+  depth: Size = canary.default_depth,
+) -> List<Finding> {
+  var output = Output()
+  output.write("log", log)
+  for framings in declarations { output.declare("log", framings) }
   markers.search(output, depth)
 }
 

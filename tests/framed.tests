@@ -1,0 +1,125 @@
+import canary { EmptyDelimiter, Finding, Framing, Markers, Output, Piece, Policy, WriteRange }
+import ./helpers { only, search_framed }
+
+const card = "4108947524824351"
+const lines: Framing = :records("INFO ", "\n")
+const events: Framing = :records(`"t":"`, `"`)
+
+fn planted() -> Markers {
+  var markers = Markers("seed")
+  expect markers.card_number("card", Policy { allow_last: 4 }) == card
+  expect markers.password("password") == "P$LqeJ0M0e0f5moa"
+  markers
+}
+
+fn search(log: Str, declarations: [List<Framing>] = [], depth: Size = 3) -> List<Finding> {
+  search_framed(planted(), log, declarations, depth)
+}
+
+fn spans(finding: Finding) -> Text { finding.spans.map(it => "{it.start}..{it.end}").join(" ") }
+
+test "a value is found across prefixed lines, and its writes leave out the prefix" {
+  var output = Output()
+  output.declare("log", [lines])
+  output.write("log", "10:00 INFO 41089475\n")
+  output.write("log", "10:00 INFO 24824351\n")
+
+  finding = only(planted().search(output, 0))
+  expect finding.framings == [lines] and spans(finding) == "11..19 31..39"
+  expect finding.pieces == [Piece { from: 0, to: 16, start: 11, end: 39 }]
+  expect finding.writes
+    == [WriteRange { write: 0, start: 11, end: 19 }, WriteRange { write: 1, start: 11, end: 19 }]
+
+  expect "{finding}"
+    == "card reached log, line 1, bytes 11..39, across records, as plain text: "
+      + "all 16 characters (4108947524824351)"
+}
+
+test "a declaration is only for its own destination" {
+  var output = Output()
+  output.declare("reply", [lines])
+  output.write("log", "10:00 INFO 41089475\n10:00 INFO 24824351\n")
+  expect planted().search(output, 0).is_empty()
+  expect output.bytes("reply") is none
+}
+
+test "a declaration doesn't change the order of the destinations" {
+  var output = Output()
+  output.declare("log", [lines])
+  output.write("reply", card)
+  output.write("log", card)
+  expect planted().search(output).map(it => it.destination) == ["reply", "log"]
+}
+
+test "records with an empty opening or closing are refused, and nothing is declared" {
+  var output = Output()
+  output.write("log", "INFO 41089475\nINFO 24824351\n")
+  empty = each(Framing.records("", "\n"), Framing.records("INFO ", ""))
+  expect output.declare("log", [empty]) fails EmptyDelimiter {}
+  expect output.declare("log", [lines, empty]) fails EmptyDelimiter {}
+  expect planted().search(output).is_empty()
+}
+
+test "a framing takes no depth, and an escaped quote doesn't end an event" {
+  log = `{"t":"\"YW5uOlAk"}{"t":"THFlSjBNM"}{"t":"GUwZjVtb2E="}`
+  finding = only(search(log, [[events]], 1))
+  expect finding.marker == "password" and finding.is_complete() and finding.encodings == [:base64]
+  expect spans(finding) == "13..16 24..33 41..51"
+}
+
+test "a copy between a finding's spans is a leak of its own" {
+  findings = search("INFO 41089475\nWARN 4108947524824351\nINFO 24824351", [[lines]])
+  expect findings.map(it => (it.shown, it.framings.size, it.line, spans(it)))
+    == [(16, 1, 1, "5..13 41..49"), (16, 0, 2, "19..35")]
+}
+
+test "a value that no framing cuts is reported with none" {
+  finding = only(search("INFO 4108947524824351\n", [[lines], []]))
+  expect finding.framings.is_empty() and spans(finding) == "5..21"
+}
+
+test "joined payloads are judged by the marker's policy" {
+  expect search("INFO ****43\nINFO 51\n", [[lines]]).is_empty()
+
+  finding = only(search("INFO ****243\nINFO 51\n", [[lines]]))
+  expect finding.shown == 5 and spans(finding) == "9..12 18..20"
+}
+
+test "each declaration is searched by itself, and a repeat changes nothing" {
+  log = "A: 41089475\nB: P$Lqe\nA: 24824351\nB: J0M0e0f5moa\n"
+  (a, b) = (Framing.records("A: ", "\n"), Framing.records("B: ", "\n"))
+  findings = search(log, [[a], [b]])
+  expect findings.map(it => (it.marker, it.shown, it.line, spans(it)))
+    == [("card", 16, 1, "3..11 24..32"), ("password", 16, 2, "15..20 36..47")]
+
+  expect search(log, [[a], [b], [a], [b]]) == findings
+}
+
+// As written, the last of these can seem to end with the card's last digit.
+test "a part that a framed finding includes isn't reported again, wherever the cut is" {
+  text = each(card, "4108 9475 2482 4351", "410894****824351", "4****1089475248")
+  at = each(1..text.size)
+  finding = only(search("INFO {text[..at]}\nINFO {text[at..]}\n", [[lines]]))
+  expect finding.visible == only(search(text)).visible
+  expect spans(finding) == "5..{5 + at} {11 + at}..{11 + text.size}"
+}
+
+test "in a tie, the fewest framings win, and then the earliest declared" {
+  log = "> INFO 41089475\n;> INFO 24824351\n;"
+  (quoted, short) = (Framing.records("> ", ";"), Framing.records("O ", "\n"))
+  expect only(search(log, [[quoted, lines]])).framings == [quoted, lines]
+  expect only(search(log, [[quoted, lines], [short], [lines]])).framings == [short]
+  expect only(search(log, [[lines], [short], [lines]])).framings == [lines]
+}
+
+test "fewer encodings win over fewer framings" {
+  log = `\n41089475\n24824351`.replace(`\n`, `\r\n`)
+  expect only(search(log)).encodings == [:backslash]
+  expect only(search(log, [[:records(`\n`, `\r`)]])).encodings.is_empty()
+}
+
+test "a part that begins in the framing, before a framed finding, is still reported" {
+  findings = search("4108947524;4108824351;", [[:records("4108", ";")]])
+  expect findings.map(it => (it.visible, it.framings.size))
+    == [("4108947524******", 0), ("****947524824351", 1)]
+}
