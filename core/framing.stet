@@ -2,11 +2,14 @@
 
 import ./span { Span }
 
-// Records hold their opening and their closing text.
-pub type Framing = records(Text, Text)
+// Records hold their opening and their closing text, and chunks are as in HTTP.
+pub type Framing = records(Text, Text) | chunks
 
 // What a finding's text calls it.
-pub table label(framing: Framing) -> Str { :records(_, _) => "records" }
+pub table label(framing: Framing) -> Str {
+  :records(_, _) => "records"
+  :chunks        => "chunks"
+}
 
 // Why a declaration was refused.
 pub data EmptyDelimiter {}
@@ -23,6 +26,7 @@ pub fn has_empty_delimiter(framing: Framing) -> Bool {
 pub fn payloads(bytes: [u8], framing: Framing) -> List<Span> {
   match framing {
     :records(opening, closing) => record_payloads(bytes, opening, closing)
+    :chunks => chunk_payloads(bytes)
   }
 }
 
@@ -55,4 +59,25 @@ fn record_size(text: [u8], closing: [u8]) -> Int {
 fn is_escaped(text: [u8], at: Int) -> Bool {
   first_backslash = (text[..at].find_last_where(byte => byte != '\\') else -1) + 1
   (at - first_backslash) % 2 == 1
+}
+
+fn chunk_payloads(bytes: [u8]) -> List<Span> {
+  var spans = List<Span>(), at = 0
+  while bytes[at..].find('\n') is some(line_size) {
+    line = bytes[at..at + line_size + 1]
+    at += line.size
+    size = chunk_size(line) else continue
+    if size <= bytes.size - at and bytes[at + size..].starts_with("\r\n") {
+      spans.push(Span { start: at, end: at + size })
+      at += size + 2
+    }
+  }
+
+  spans
+}
+
+// Reads the line that a chunk begins with.
+fn chunk_size(line: [u8]) -> Int? {
+  (digits, _) = (try line.strip_suffix("\r\n")).cut(';')
+  digits.parse_digits(16)
 }

@@ -23,3 +23,18 @@ test "a quote doesn't close a record after an odd number of the payload's backsl
   expect records(`\"a\\"b"`, `\`, `"`) == ["", `\"b`]
   expect records(`<a\>"b>"`, "<", `>"`) == [`a\`]
 }
+
+test "a chunk's size is hex of either case, with any zeros before it and an extension after" {
+  size = each("a", "A", "0a", "0".repeat(40) + "a", "a;", "a;b=\"c;d\"")
+  expect texts("{size}\r\n0123456789\r\n0\r\n\r\n", :chunks) == ["0123456789", ""]
+}
+
+test "what isn't a whole chunk is passed over" {
+  head = each("x2", " 2", "2 ", "+2", "0x2", ";2", "", "1", "3", "7fffffffffffffff", "2;a\nb=")
+  expect texts("{head}\r\nxy\r\n1\r\nz\r\n", :chunks) == ["z"]
+  expect texts(each("2\nxy\r\n", "2\r\nxy\n", "2\r\nxy\r", "2\r\n", "2"), :chunks).is_empty()
+}
+
+test "no chunk begins inside another" {
+  expect texts("Host: a\n8\r\n\r\n1\r\nx\r\n\r\n", :chunks) == ["\r\n1\r\nx\r\n"]
+}

@@ -123,3 +123,27 @@ test "a part that begins in the framing, before a framed finding, is still repor
   expect findings.map(it => (it.visible, it.framings.size))
     == [("4108947524******", 0), ("****947524824351", 1)]
 }
+
+test "a value is found across chunks, unless one's size is wrong" {
+  log = "8\r\n41089475\r\n8;a=b\r\n24824351\r\n"
+  finding = only(search(log, [[:chunks]]))
+  expect finding.visible == card and spans(finding) == "3..11 20..28"
+  expect search(log.replace("8;a=b", "ffffffffffffffffff"), [[:chunks]]).is_empty()
+}
+
+test "a value is found across events that chunks have cut" {
+  log = ["a", `{"t":"4108`, "16", `9475"}{"t":"24824351"}`, "0", "", ""].join("\r\n")
+  finding = only(search(log, [[:chunks, events]]))
+  expect finding.visible == card and spans(finding) == "9..13 19..23 31..39"
+  expect "{finding}".contains("across chunks > records, as plain text")
+}
+
+// As written, the sizes 4 and 8 make a wrapped 475248, most of whose bytes are framing.
+test "a part that runs into the sizes of chunks isn't reported again" {
+  var markers = Markers("seed")
+  expect markers.card_number("card", Policy { report_from: 6 }) == card
+
+  log = "2\r\n41\r\n4\r\n0894\r\n4\r\n7524\r\n8\r\n824351;;\r\n"
+  expect search_framed(markers, log, []).any(it => it.visible == "*****475248*****")
+  expect only(search_framed(markers, log, [[:chunks]])).is_complete()
+}
