@@ -1,14 +1,16 @@
 // Picks out the payloads that a framing has put its own text between.
 
+import ./dump
 import ./span { Span }
 
-// Records hold their opening and their closing text, and chunks are as in HTTP.
-pub type Framing = records(Text, Text) | chunks
+// Records hold their opening and their closing text. Chunks are as in HTTP, and a dump is in hex.
+pub type Framing = records(Text, Text) | chunks | dump
 
 // What a finding's text calls it.
 pub table label(framing: Framing) -> Str {
   :records(_, _) => "records"
   :chunks        => "chunks"
+  :dump          => "dump"
 }
 
 // Why a declaration was refused.
@@ -27,6 +29,7 @@ pub fn payloads(bytes: [u8], framing: Framing) -> List<Span> {
   match framing {
     :records(opening, closing) => record_payloads(bytes, opening, closing)
     :chunks => chunk_payloads(bytes)
+    :dump => dump.payloads(bytes)
   }
 }
 

@@ -40,7 +40,7 @@ pub fn Output.write(edit self, destination: Str, bytes: [u8]) {
 // before or after the writes, and each of a destination's declarations is searched by itself.
 pub fn Output.declare(edit self, destination: Str, framings: [Framing]) fails EmptyDelimiter {
   if framings.any(framing.has_empty_delimiter) { fail EmptyDelimiter {} }
-  if framings.is_empty() { return }  // That's searched anyway.
+  if framings is [] | [:dump] { return }  // Those are searched anyway.
 
   @declarations.get_or_insert(destination, []).push_unique(framings)
 }
@@ -56,8 +56,9 @@ spec fn Output.write_ends(self, destination: Str) -> [Size] {
 pub fn streams_of(output: Output) -> read Map<Text, Stream> { output.streams }
 
 // The stacks of framings that a destination is searched across, in the order that settles a tie.
+// Nobody expects a dump, so that's always one of them.
 pub fn stacks_of(output: Output, destination: Str) -> List<List<Framing>> {
-  output.declarations.get(destination) else []
+  (output.declarations.get(destination) else []) + [[:dump]]
 }
 
 fn Stream.add(edit self, bytes: [u8]) {

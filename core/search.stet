@@ -23,7 +23,7 @@ pub fn find_leaks(
     if forms.has_whole(bytes, marker, depth) { show_at_least(result, index, marker.value.size) }
   }
 
-  if markers.is_empty() { return [] }
+  if markers.is_empty() or bytes.is_empty() { return [] }
 
   scanner = Scanner(markers)
   sieve = Sieve(markers)

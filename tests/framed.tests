@@ -147,3 +147,52 @@ test "a part that runs into the sizes of chunks isn't reported again" {
   expect search_framed(markers, log, []).any(it => it.visible == "*****475248*****")
   expect only(search_framed(markers, log, [[:chunks]])).is_complete()
 }
+
+test "a dump's rows are read with nothing declared, and take one level of hex" {
+  log = """
+    DEBUG 00000000: 6361 7264 5f6e 6f3d 3431 3038 3934 3735  card_no=41089475
+    DEBUG 00000010: 3234 3832 3433 3531                      24824351
+    """
+
+  finding = only(search(log, depth: 1))
+  expect finding.visible == card and spans(finding) == "36..55 90..109"
+  expect "{finding}".contains("across dump, as hex")
+  expect search(log, depth: 0).is_empty()
+}
+
+test "a dump's text column is a leak of its own" {
+  log = """
+    00000000: 7061 6e3d 3431 3038 3934 3735 3234 3832  pan=410894752482
+    00000010: 3433 3531                                4351
+    """
+
+  [whole, column] = search(log) else panic("there aren't two findings")
+  expect whole.visible == card and whole.framings == [:dump] and whole.encodings == [:hex]
+  expect spans(whole) == "20..49 78..87"
+  expect column.shown == 12 and column.framings.is_empty() and column.encodings.is_empty()
+  expect spans(column) == "55..67"
+}
+
+test "a dump comes last in a tie, even if it's declared, but before a stack" {
+  log = "> 0000: 3431 3038 3934 3735\n> 0008: 3234 3832 3433 3531\n"
+  after_colon: Framing = :records(": ", "\n")
+  expect only(search(log, [[:dump], [after_colon]])).framings == [after_colon]
+  expect only(search(log, [[:records(">", "!"), after_colon]])).framings == [:dump]
+}
+
+test "a dump that another framing has cut is only read whole if it's declared there" {
+  log = "e\r\n0000: 3431 303\r\n26\r\n8 3934 3735\n0008: 3234 3832 3433 3531\n\r\n"
+  expect only(search(log, [[:chunks]])).shown == 10  // As written, 3934 is an offset.
+  expect only(search(log, [[:chunks, :dump]])).visible == card
+}
+
+test "a card in groups is one finding with no framing, though it looks like a row" {
+  finding = only(search(each("", "2027 ") + "4108 9475 2482 4351"))
+  expect finding.visible == card and finding.framings.is_empty()
+}
+
+// As written, the offset's 30 is a 0 before the card's start.
+test "a row's offset doesn't make a longer number of a masked value" {
+  expect only(search("00000030: 3431 3038 2a2a 2a2a 3433 3531")).visible == "4108********4351"
+  expect search("00000030: 3134 3130 382a 2a2a 2a34 3335 31").is_empty()
+}
