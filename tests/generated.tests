@@ -4,6 +4,7 @@
 import canary { Encoding, Finding, Markers, Output, Policy }
 import codec
 import random { Rng }
+import ./frames { cut }
 import ./helpers { only, search_log }
 import ./model { Stack, decodings, hide, hide_evenly }
 
@@ -14,18 +15,6 @@ fn plant(edit markers: Markers, kind: Int, policy: Policy = Policy {}) -> Text {
     1 => markers.card_number("marker", policy)
     else => markers.token("marker", policy, size: 12, prefix: "x-", alphabet: `%\"/=_{}u0123456789`)
   }
-}
-
-fn in_random_writes(bytes: [u8], edit rng: Rng) -> List<List<u8>> {
-  longest = [1, 3, 40][rng.below(3)]
-  var writes = List<List<u8>>(), at = 0
-  while at < bytes.size {
-    end = min(at + rng.below(longest + 1), bytes.size)
-    writes.push(copy bytes[at..end])
-    at = end
-  }
-
-  writes
 }
 
 // Only a card number can be in groups.
@@ -40,7 +29,7 @@ fn expect_found_whole(encodings: [Encoding], seed: u64) {
   value = plant(edit markers, kind)
   separator = if kind == 1 { ["", "", " ", "-", "+", " - "][rng.below(6)] } else { "" }
   carrier = hide(value.bytes.chunks(4).list().join(separator).utf8_lossy(), encodings, edit rng)
-  writes = in_random_writes(carrier.bytes, edit rng)
+  writes = cut(carrier.bytes, edit rng)
   for bytes in writes { output.write("log", bytes) }
 
   finding = only(markers.search(output, encodings.size))
