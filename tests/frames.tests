@@ -43,7 +43,9 @@ pub fn cut(bytes: [u8], edit rng: Rng) -> List<List<u8>> {
 fn records_for(text: [u8], edit rng: Rng) -> Framing {
   if rng.chance(0.5) and not text.has('\n') { return lines }
   if not text.has('"') and not text.has('\\') { return events }
-  :records("<4<", ">>\n")
+
+  unused = ">~^".bytes.first_where(byte => not text.has(byte)) else panic("too many framings")
+  :records("<4<", "{Char(unused)}\n")
 }
 
 fn to_frame(payload: [u8], framing: Framing, edit rng: Rng) -> List<u8> {
