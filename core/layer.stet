@@ -39,7 +39,8 @@ pub fn Node.is_inside_escape(self) -> Bool { @inside is not :nothing | :unsure }
 pub const dead_end = 0
 
 // Many readings can join one long gap, as in %20%20%20, so its nodes each have a leap to its end.
-pub type Layer { pub readonly nodes: List<Node>, leaps: List<u32> }
+// A run of separators also ends at a line break, so its end is kept apart.
+pub type Layer { pub readonly nodes: List<Node>, leaps: List<u32>, separator_ends: List<u32> }
   claim are_linked(@nodes)
   claim have_leaps_from(0, @nodes, @leaps)
 
@@ -58,13 +59,19 @@ pub fn Layer.new(take nodes: List<Node> = no_nodes()) -> Layer {
   claim identical(result.nodes, old nodes)
 
   var leaps = List.filled(nodes.size, u32(dead_end))
+  var separator_ends = List.filled(nodes.size, u32(dead_end))
   for at in reverse 1..nodes.size {
     invariant have_leaps_from(at, nodes, leaps)
 
-    if chars.hex_gaps.has(nodes[at].byte) { leaps[at] = u32(gap_end(nodes, leaps, at)) }
+    if not chars.hex_gaps.has(nodes[at].byte) { continue }
+
+    leaps[at] = u32(gap_end(nodes, leaps, at))
+    if nodes[at].step > 0 {
+      separator_ends[at] = u32(leap(nodes, separator_ends, at + nodes[at].step, chars.separators))
+    }
   }
 
-  Layer { nodes, leaps }
+  Layer { nodes, leaps, separator_ends }
 }
 
 // Where the narrowest kind of gap that a node can be in ends, given the leaps of the later nodes.
@@ -104,6 +111,11 @@ pub fn Layer.skip(self, at: Int, set: AsciiSet) -> Int {
   }
 
   node
+}
+
+// The first node from `at` on that isn't a separator.
+pub fn Layer.skip_separators(self, at: Int) -> Int {
+  leap(@nodes, @separator_ends, at, chars.separators)
 }
 
 // The node after this one, past a line break, if there's one, and the next line's indentation.

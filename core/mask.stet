@@ -58,8 +58,4 @@ fn read_symbol(layer: Layer, at: Int) -> Mask? {
 }
 
 // The next node that isn't a separator.
-pub fn next_after(layer: Layer, at: Int) -> Int {
-  var next = layer.next(at)
-  while chars.separators.has(layer.byte(next)) { next = layer.next(next) }
-  next
-}
+pub fn next_after(layer: Layer, at: Int) -> Int { layer.skip_separators(layer.next(at)) }

@@ -41,6 +41,7 @@ fn loads() -> List<Load> {
     Load { name: "backslashes", head: `"t":"`, unit: `\`, tail: `"` },
     Load { name: "wrong_sizes", unit: "fff0\r\n1\r\n" },
     Load { name: "one_size", unit: "0", tail: "\r\n" },
+    Load { name: "dashes", unit: "INFO ---------------- ----------------\n" },
     Load { name: "one_row", unit: "4141 " },
   ]
 }
@@ -72,6 +73,7 @@ fn main() -> u8 {
   var markers = Markers("seed")
   _ = markers.card_number("card")
   _ = markers.password("password")
+  _ = markers.token("key", prefix: "-----BEGIN")
 
   for load in loads() {
     (some(short), some(long)) = (
