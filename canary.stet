@@ -6,9 +6,11 @@ import ./core/encoding
 import ./core/finding
 import ./core/forms
 import ./core/framing
+import ./core/joined
 import ./core/marker { Marker }
 import ./core/output
 import ./core/reading
+import ./core/search
 import ./core/span
 import ./core/values { Shape }
 
@@ -127,6 +129,25 @@ pub fn Markers.search(self, written: Output, depth: Size = default_depth) -> Lis
     }
   }
 
+  // So it does if the value is in the joined payloads of a declaration, or of a dump's rows.
+  claim every destination, stream in output.streams_of(written) {
+    every framings in output.stacks_of(written, destination) {
+      every planted in @planted {
+        if framings.size > 0
+            and forms.has_whole(joined.join(stream.bytes, framings).bytes, planted, depth) {
+          finding.has_whole(result, planted, destination)
+        }
+      }
+    }
+  }
+
+  // A framing never hides what's found without it.
+  claim every destination, stream in output.streams_of(written) {
+    every plain in search.find_leaks(@planted, stream.bytes, depth) {
+      finding.take_in(result, plain, @planted, destination)
+    }
+  }
+
   // What a finding says is true of the bytes that were written.
   claim every found in result { @is_true(found, written, depth) }
 
@@ -134,7 +155,12 @@ pub fn Markers.search(self, written: Output, depth: Size = default_depth) -> Lis
   for destination, stream in output.streams_of(written) {
     stacks = output.stacks_of(written, destination)
     readings = reading.find_leaks(@planted, stream.bytes, stacks, depth)
-    findings.append(finding.describe(readings, @planted, destination, stream))
+    described = finding.describe(readings, @planted, destination, stream)
+    prove every index, found in described { @is_true(found, written, depth) } by {
+      finding.report_is_true(found, readings[index], stream, @planted, depth)
+    }
+
+    findings.append(described)
   }
 
   findings
@@ -142,13 +168,7 @@ pub fn Markers.search(self, written: Output, depth: Size = default_depth) -> Lis
 
 spec fn Markers.is_true(self, found: Finding, written: Output, depth: Int) -> Bool {
   output.streams_of(written).get(found.destination) is some(stream)
-    and found.encodings.size <= depth
-    and finding.is_placed(found, stream)
-    and any planted in @planted {
-      planted.name == found.marker
-        and finding.is_in_output(found, planted, stream.bytes)
-        and finding.is_counted(found, planted)
-    }
+    and finding.is_true(found, stream, @planted, depth)
 }
 
 // Fails with all of the findings, if there are any.

@@ -10,8 +10,12 @@ const max_row_size = 16
 data Row { payload: Span, size: Int }
 
 pub fn payloads(bytes: [u8]) -> List<Span> {
+  claim span.are_in_order(result)
+
   var spans = List<Span>(), start = 0
   while start < bytes.size {
+    invariant every it in spans { it.end <= start }
+
     end = start + bytes[start..].find_or_end('\n')
     if longest_row(bytes[..end], start) is some(row) { spans.push(row.payload) }
     start = end + 1
@@ -22,6 +26,10 @@ pub fn payloads(bytes: [u8]) -> List<Span> {
 
 // No letter or digit touches an offset or a group, so each is a whole word.
 fn longest_row(text: [u8], line_start: Int) -> Row? {
+  claim if result is some(row) {
+    line_start <= row.payload.start and row.payload.end <= text.size
+  }
+
   var best: Row? = none, at = line_start
   while at < text.size {
     end = text.skip(at, word_chars)

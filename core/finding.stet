@@ -78,13 +78,14 @@ pub fn describe(
   destination: Str,
   stream: Stream,
 ) -> List<Finding> {
+  proved require every it in readings { it.is_spanned() }
   claim if readings.all(it => it.found.shows_secret(markers)) {
     result.all(it => shows_secret(it, markers))
   }
 
   claim result.size == readings.size
   claim every index, it in result {
-    it.destination == destination and tells_of(it, readings[index].found, markers, stream)
+    it.destination == destination and tells_of(it, readings[index], markers, stream)
   }
 
   var findings = List<Finding>(), line = 1, counted = 0
@@ -92,7 +93,7 @@ pub fn describe(
     invariant 0 <= counted <= stream.bytes.size and line == line_at(stream.bytes, counted)
     invariant findings.size == done
     invariant every index, it in findings {
-      it.destination == destination and tells_of(it, readings[index].found, markers, stream)
+      it.destination == destination and tells_of(it, readings[index], markers, stream)
     }
 
     marker = markers[found.marker]
@@ -145,7 +146,35 @@ pub spec fn has_whole(findings: [Finding], planted: Marker, destination: Str) ->
   }
 }
 
-// Whether each piece's bytes hold its characters, under the finding's encodings.
+// Whether a sighting lies within a finding of its marker that shows at least as much.
+pub spec fn take_in(
+  findings: [Finding],
+  part: Sighting,
+  markers: [Marker],
+  destination: Str,
+) -> Bool {
+  markers.get(part.marker) is some(planted) and part.runs.size > 0 and any found in findings {
+    found.marker == planted.name
+      and found.destination == destination
+      and found.shown >= part.runs.sum(run => run.to - run.from)
+      and found.start <= part.runs[0].first
+      and part.runs[part.runs.size - 1].last < found.end
+  }
+}
+
+// Whether all that a finding says is true of a destination's bytes.
+pub spec fn is_true(found: Finding, stream: Stream, markers: [Marker], depth: Int) -> Bool {
+  found.encodings.size <= depth
+    and (found.spans.size == 1 or not found.framings.is_empty())
+    and is_placed(found, stream)
+    and any planted in markers {
+      planted.name == found.marker
+        and is_in_output(found, planted, stream.bytes)
+        and is_counted(found, planted)
+    }
+}
+
+// Whether each piece's bytes in the spans hold its characters, under the finding's encodings.
 pub spec fn is_in_output(found: Finding, planted: Marker, bytes: [u8]) -> Bool {
   any stack: Stack { is_in_output_under(found, stack, planted, bytes) }
 }
@@ -168,7 +197,7 @@ pub spec fn is_in_output_under(found: Finding, stack: Stack, planted: Marker, by
   are_named(stack.encodings, found.encodings) and every piece in found.pieces {
     piece.start < piece.end <= bytes.size
       and forms.is_written(
-        bytes[piece.start..piece.end],
+        span.text_in(bytes, found.spans, piece.start, piece.end),
         stack.encodings,
         planted,
         piece.from,
@@ -197,24 +226,29 @@ pub spec fn is_counted(found: Finding, planted: Marker) -> Bool {
     }
 }
 
-// Whether its offsets, its line and its writes all say where its pieces are.
+// Whether its offsets, its line, its spans and its writes all say where its pieces are.
 pub spec fn is_placed(found: Finding, stream: Stream) -> Bool {
   found.pieces.size > 0
     and found.start == found.pieces[0].start
     and found.end == found.pieces[found.pieces.size - 1].end
     and found.start < found.end <= stream.bytes.size
     and found.line == line_at(stream.bytes, found.start)
-    and stream.is_traced(found.writes, found.start, found.end)
+    and span.run_between(found.spans, found.start, found.end)
+    and stream.are_just(found.writes, found.spans)
 }
 
 pub spec fn line_at(bytes: [u8], offset: Int) -> Int {
   if 0 <= offset <= bytes.size { 1 + bytes[..offset].count(byte => byte == '\n') } else { 0 }
 }
 
-// Whether a finding is the report of a sighting.
-pub spec fn tells_of(it: Finding, found: Sighting, markers: [Marker], stream: Stream) -> Bool {
+// Whether a finding is the report of a reading.
+pub spec fn tells_of(it: Finding, told: Reading, markers: [Marker], stream: Stream) -> Bool {
+  spec found = told.found
+
   markers.get(found.marker) is some(planted)
     and it.marker == planted.name
+    and it.framings == told.framings
+    and it.spans == told.spans
     and are_named(found.encodings, it.encodings)
     and it.shown == found.runs.sum(run => run.to - run.from)
     and is_placed(it, stream)
@@ -226,6 +260,22 @@ pub spec fn tells_of(it: Finding, found: Sighting, markers: [Marker], stream: St
         and it.pieces[index].start == run.first
         and it.pieces[index].end == run.last + 1
     }
+}
+
+pub proof fn report_is_true(
+  it: Finding,
+  told: Reading,
+  stream: Stream,
+  markers: [Marker],
+  depth: Int,
+) {
+  require tells_of(it, told, markers, stream), told.is_in_output(stream.bytes, markers, depth)
+
+  claim is_true(it, stream, markers, depth)
+
+  unfold told.is_in_output(stream.bytes, markers, depth)
+  stack = Stack { encodings: told.found.encodings }
+  prove is_in_output_under(it, stack, markers[told.found.marker], stream.bytes)
 }
 
 fn visible_part(found: Sighting, marker: Marker) -> Text {

@@ -26,6 +26,8 @@ pub fn has_empty_delimiter(framing: Framing) -> Bool {
 
 // Where the payloads are, in order. Some may be empty.
 pub fn payloads(bytes: [u8], framing: Framing) -> List<Span> {
+  claim span.are_in_order(result)
+
   match framing {
     :records(opening, closing) => record_payloads(bytes, opening, closing)
     :chunks => chunk_payloads(bytes)
@@ -35,9 +37,12 @@ pub fn payloads(bytes: [u8], framing: Framing) -> List<Span> {
 
 fn record_payloads(bytes: [u8], opening: [u8], closing: [u8]) -> List<Span> {
   require not opening.is_empty() and not closing.is_empty()
+  claim span.are_in_order(result)
 
   var spans = List<Span>(), at = 0
   while at < bytes.size and bytes[at..].find_bytes(opening) is some(skipped) {
+    invariant every it in spans { it.end <= at }
+
     start = at + skipped + opening.size
     end = start + record_size(bytes[start..], closing)
     spans.push(Span { start, end })
@@ -65,8 +70,12 @@ fn is_escaped(text: [u8], at: Int) -> Bool {
 }
 
 fn chunk_payloads(bytes: [u8]) -> List<Span> {
+  claim span.are_in_order(result)
+
   var spans = List<Span>(), at = 0
   while bytes[at..].find('\n') is some(line_size) {
+    invariant every it in spans { it.end <= at }
+
     line = bytes[at..at + line_size + 1]
     at += line.size
     size = chunk_size(line) else continue

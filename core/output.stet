@@ -33,12 +33,28 @@ pub fn Output.write(edit self, destination: Str, bytes: [u8]) {
         + if name == destination { [(@bytes(name) else []).size] } else { [] }
   }
 
+  claim identical(@declarations, old @declarations)
+
   @streams.get_or_insert(destination, Stream {}).add(bytes)
 }
 
 // Has a search look across some framings of a destination, from the outside in. This may come
 // before or after the writes, and each of a destination's declarations is searched by itself.
 pub fn Output.declare(edit self, destination: Str, framings: [Framing]) fails EmptyDelimiter {
+  claim fails == any it in framings {
+    it is :records(opening, closing) and (opening == "" or closing == "")
+  }
+
+  // It's searched from now on, along with all that were before, and no output changes.
+  claim if succeeds and framings.size > 0 { is_sought(self, destination, framings) }
+  claim every name: Text {
+    every earlier: List<Framing> {
+      if is_sought(old self, name, earlier) { is_sought(self, name, earlier) }
+    }
+  }
+
+  claim identical(@streams, old @streams)
+
   if framings.any(framing.has_empty_delimiter) { fail EmptyDelimiter {} }
   if framings is [] | [:dump] { return }  // Those are searched anyway.
 
@@ -58,7 +74,17 @@ pub fn streams_of(output: Output) -> read Map<Text, Stream> { output.streams }
 // The stacks of framings that a destination is searched across, in the order that settles a tie.
 // Nobody expects a dump, so that's always one of them.
 pub fn stacks_of(output: Output, destination: Str) -> List<List<Framing>> {
+  claim every framings: List<Framing> {
+    result.has(framings) == is_sought(output, destination, framings)
+  }
+
   (output.declarations.get(destination) else []) + [[:dump]]
+}
+
+pub spec fn is_sought(output: Output, destination: Str, framings: [Framing]) -> Bool {
+  framings is [:dump]
+    or (output.declarations.get(destination) is some(declared)
+      and any it in declared { it == framings })
 }
 
 fn Stream.add(edit self, bytes: [u8]) {
@@ -70,8 +96,20 @@ fn Stream.add(edit self, bytes: [u8]) {
 
 // The parts of the writes that make up some spans.
 pub fn Stream.writes_in(self, spans: [Span]) -> List<WriteRange> {
+  proved require every i in 1..spans.size { spans[i - 1].end < spans[i].start }
+  claim @are_just(result, spans) and every it in spans { it.end <= @bytes.size }
+
   var ranges = List<WriteRange>()
-  for it in spans { ranges.append(@writes_between(it.start, it.end)) }
+  for done, it in spans {
+    invariant @are_just(ranges, spans[..done])
+    invariant ranges.is_empty()
+      or (done > 0 and @end_of(ranges[ranges.size - 1]) == spans[done - 1].end)
+
+    more = @writes_between(it.start, it.end)
+    proof traced_is_covered(self, more, it.start, it.end)
+    ranges.append(more)
+  }
+
   ranges
 }
 
@@ -102,12 +140,34 @@ fn Stream.writes_between(self, start: Size, end: Size) -> List<WriteRange> {
 }
 
 // Each range is inside its write, and together they're just the bytes from `start` up to `end`.
-pub spec fn Stream.is_traced(self, ranges: [WriteRange], start: Int, end: Int) -> Bool {
+spec fn Stream.is_traced(self, ranges: [WriteRange], start: Int, end: Int) -> Bool {
   (every range in ranges { @holds(range) })
     and ranges.size > 0
     and @start_of(ranges[0]) == start
     and @end_of(ranges[ranges.size - 1]) == end
     and every i in 1..ranges.size { @end_of(ranges[i - 1]) == @start_of(ranges[i]) }
+}
+
+// Each range is inside its write, and together they have each byte of the spans once, in order.
+pub spec fn Stream.are_just(self, ranges: [WriteRange], spans: [Span]) -> Bool {
+  (every range in ranges { @holds(range) })
+    and (every i in 1..ranges.size { @end_of(ranges[i - 1]) <= @start_of(ranges[i]) })
+    and every at: Size { @covers(ranges, at) == span.covers(spans, at) }
+}
+
+spec fn Stream.covers(self, ranges: [WriteRange], at: Int) -> Bool {
+  any range in ranges { @start_of(range) <= at < @end_of(range) }
+}
+
+proof fn traced_is_covered(stream: Stream, ranges: [WriteRange], start: Int, end: Int) {
+  require stream.is_traced(ranges, start, end)
+
+  claim start < end and every at: Size { stream.covers(ranges, at) == (start <= at < end) }
+  decreases ranges.size
+
+  if ranges.size > 1 {
+    traced_is_covered(stream, ranges[1..], stream.end_of(ranges[0]), end)
+  }
 }
 
 // How many bytes came before a write.

@@ -1,15 +1,77 @@
 // Searches a destination as it was written, and across each stack of framings.
 
+part proofs/reading
+
 import ./chars
+import ./encoding { Encoding }
+import ./forms
 import ./framing { Framing }
-import ./joined
+import ./joined { Joined }
 import ./marker { Marker }
 import ./search
-import ./sighting { Sighting }
+import ./sighting { Run, Sighting }
 import ./span { Span }
 
 // A leak as it's seen across some framings, or none. Its places are offsets in the output.
 pub data Reading { found: Sighting, framings: List<Framing>, spans: List<Span> }
+
+// Whether its spans go from its first place to its last, and hold each of its runs.
+pub spec fn Reading.is_in_output(self, bytes: [u8], markers: [Marker], depth: Int) -> Bool {
+  opaque
+
+  claim if result {
+    @is_spanned()
+      and markers.get(@found.marker) is some(planted)
+      and shown(@found) <= planted.value.size
+  }
+
+  markers.get(@found.marker) is some(planted)
+    and @found.encodings.size <= depth
+    and sighting.are_in_order(@found.runs)
+    and shown(@found) <= planted.value.size
+    and @is_spanned()
+    and (@spans.size == 1 or not @framings.is_empty())
+    and every run in @found.runs { is_in_spans(run, bytes, @spans, @found.encodings, planted) }
+}
+
+pub spec fn Reading.is_spanned(self) -> Bool {
+  @found.runs.size > 0
+    and span.run_between(@spans, @found.runs[0].first, @found.runs[@found.runs.size - 1].last + 1)
+}
+
+pub spec fn is_in_spans(
+  run: Run,
+  bytes: [u8],
+  spans: [Span],
+  encodings: [Encoding],
+  marker: Marker,
+) -> Bool {
+  spec text = span.text_in(bytes, spans, run.first, run.last + 1)
+
+  0 <= run.first <= run.last < bytes.size
+    and forms.is_written(text, encodings, marker, run.from, run.to, :reader)
+}
+
+pub spec fn shown(found: Sighting) -> Int { found.runs.sum(run => run.to - run.from) }
+
+// Whether one of the readings shows at least so many characters of a marker.
+pub spec fn show_at_least(readings: [Reading], marker: Int, count: Int) -> Bool {
+  any it in readings { it.found.marker == marker and shown(it.found) >= count }
+}
+
+// Whether a sighting lies within a reading of its marker that shows at least as much.
+pub spec fn take_in(readings: [Reading], part: Sighting) -> Bool {
+  any it in readings { includes(it.found, part) }
+}
+
+pub spec fn includes(found: Sighting, part: Sighting) -> Bool {
+  found.marker == part.marker
+    and shown(found) >= shown(part)
+    and found.runs.size > 0
+    and part.runs.size > 0
+    and found.runs[0].first <= part.runs[0].first
+    and part.runs[part.runs.size - 1].last <= found.runs[found.runs.size - 1].last
+}
 
 // Returns one reading of each leak, in order of place. An earlier stack wins a tie.
 pub fn find_leaks(
@@ -18,8 +80,35 @@ pub fn find_leaks(
   stacks: [List<Framing>],
   depth: Size,
 ) -> List<Reading> {
+  claim every it in result { it.found.shows_secret(markers) }
+  claim every it in result { it.is_in_output(bytes, markers, depth) }
+  claim every index, marker in markers {
+    if forms.has_whole(bytes, marker, depth) { show_at_least(result, index, marker.value.size) }
+  }
+
+  claim every framings in stacks {
+    every index, marker in markers {
+      if framings.size > 0 and forms.has_whole(joined.join(bytes, framings).bytes, marker, depth) {
+        show_at_least(result, index, marker.value.size)
+      }
+    }
+  }
+
+  // A framing never hides a leak.
+  claim every plain in search.find_leaks(markers, bytes, depth) { take_in(result, plain) }
+
   var framed = List<Reading>()
-  for framings in stacks { framed.append(read_across(markers, bytes, framings, depth)) }
+  for done, framings in stacks {
+    invariant every earlier in stacks[..done] {
+      every index, marker in markers {
+        if earlier.size > 0 and forms.has_whole(joined.join(bytes, earlier).bytes, marker, depth) {
+          show_at_least(framed, index, marker.value.size)
+        }
+      }
+    }
+
+    framed.append(read_across(markers, bytes, framings, depth))
+  }
 
   var readings = read_as_written(markers, bytes, depth)
   if framed.is_empty() { return readings }
@@ -29,37 +118,90 @@ pub fn find_leaks(
 }
 
 fn read_as_written(markers: [Marker], bytes: [u8], depth: Size) -> List<Reading> {
+  claim every it in result { it.found.shows_secret(markers) }
+  claim every it in result {
+    it.framings.is_empty() and it.is_in_output(bytes, markers, depth)
+  }
+
+  claim every plain in search.find_leaks(markers, bytes, depth) {
+    any it in result { it.found == plain }
+  }
+
   var readings = List<Reading>()
   for found in take search.find_leaks(markers, bytes, depth) {
-    whole = Span { start: found.first(), end: found.last() + 1 }
-    readings.push(Reading { found, framings: [], spans: [whole] })
+    extent = found.extent()
+    proof one_span_holds_all(found, bytes, extent, markers, depth)
+    readings.push(Reading { found, framings: [], spans: [extent] })
   }
 
   readings
 }
 
 fn read_across(markers: [Marker], bytes: [u8], framings: [Framing], depth: Size) -> List<Reading> {
+  claim every it in result { it.found.shows_secret(markers) }
+  claim every it in result { it.is_in_output(bytes, markers, depth) }
+  claim every index, marker in markers {
+    if forms.has_whole(joined.join(bytes, framings).bytes, marker, depth) {
+      show_at_least(result, index, marker.value.size)
+    }
+  }
+
   payloads = joined.join(bytes, framings)
+  sightings = search.find_leaks(markers, payloads.bytes, depth)
 
   var readings = List<Reading>()
-  for inside in search.find_leaks(markers, payloads.bytes, depth) {
-    spans = span.spans_of(payloads.origins[inside.first()..inside.last() + 1])
-    var found = inside
-    found.relocate(first => payloads.origins[first], last => payloads.origins[last])
-    readings.push(Reading { found, framings, spans })
+  for done, inside in sightings {
+    invariant readings.size == done
+    invariant every index, it in readings {
+      it.found.marker == sightings[index].marker and shown(it.found) == shown(sightings[index])
+    }
+
+    invariant every it in readings { it.found.shows_secret(markers) }
+    invariant every it in readings { it.is_in_output(bytes, markers, depth) }
+
+    placed = place(inside, payloads, framings)
+    proof placed_is_in_output(placed, inside, payloads, bytes, markers, depth)
+    readings.push(placed)
   }
 
   readings
 }
 
+// Moves a sighting from some joined payloads to the output.
+fn place(take found: Sighting, payloads: Joined, framings: [Framing]) -> Reading {
+  proved require span.are_rising(payloads.origins)
+    and every run in found.runs { run.first <= run.last }
+  claim result.framings == framings and is_placed(result, old found, payloads)
+
+  extent = found.extent()
+  found.relocate(first => payloads.origins[first], last => payloads.origins[last])
+  Reading { found, framings, spans: span.spans_of(payloads.origins[extent.start..extent.end]) }
+}
+
 // Keeps each reading, unless a better one that's been kept reports the same leak.
 fn one_for_each_leak(take readings: List<Reading>, bytes: [u8]) -> List<Reading> {
-  readings.sort_with((a, b) => rank(a) > rank(b))
+  claim every it in result { (old readings).has(it) }
+  claim every it in old readings { is_reported(result, it) }
+
+  readings.sort_by(best_first)
+  prove every later in 0..readings.size {
+    every earlier in 0..later {
+      shown(readings[earlier].found) >= shown(readings[later].found)
+    }
+  }
+
   weights = readings.map(it => it.spans.sum(range => weight(bytes[range.start..range.end])))
   overlaps = overlaps_with_earlier(readings, bytes)
 
   var kept = List<Reading>(), is_kept = List<Bool>()
   for index, it in readings {
+    invariant is_kept.size == index and every other in kept { readings.has(other) }
+    invariant every earlier in 0..index {
+      if is_kept[earlier] { kept.has(readings[earlier]) }
+    }
+
+    invariant every earlier in 0..index { is_reported(kept, readings[earlier]) }
+
     is_repeat = overlaps[index].any((better, overlap) => {
       is_kept[better]
         and overlap * 2 > min(weights[better], weights[index])
@@ -74,7 +216,12 @@ fn one_for_each_leak(take readings: List<Reading>, bytes: [u8]) -> List<Reading>
   kept
 }
 
-fn rank(it: Reading) -> ((Int, Int, Int), Int) { (sighting.rank(it.found), -it.framings.size) }
+fn best_first(it: Reading) -> (Int, Int, Int, Int) {
+  claim result.0 == -shown(it.found)
+
+  rank = sighting.rank(it.found)
+  (-rank.0, -rank.1, -rank.2, it.framings.size)
+}
 
 // Blanks don't count, since what's a wrapped line to one reading may be framing to another.
 fn weight(text: [u8]) -> Int { text.count(byte => not chars.blanks.has(byte)) }
@@ -93,9 +240,15 @@ data Stretch { reading: Int, marker: Int, start: Int, end: Int }
 // For each reading, the earlier ones of its marker that it shares bytes with, and those bytes'
 // weight. Any number of readings can lie between another's spans, so this goes by the spans.
 fn overlaps_with_earlier(readings: [Reading], bytes: [u8]) -> List<Map<Int, Int>> {
+  claim are_earlier(result, readings)
+
   var stretches = List<Stretch>()
   for reading, it in readings {
+    invariant are_of(stretches, readings)
+
     for Span { start, end } in it.spans {
+      invariant are_of(stretches, readings)
+
       stretches.push(Stretch { reading, marker: it.found.marker, start, end })
     }
   }
@@ -104,8 +257,12 @@ fn overlaps_with_earlier(readings: [Reading], bytes: [u8]) -> List<Map<Int, Int>
 
   var overlaps = List.filled(readings.size, Map<Int, Int>()), open = List<Stretch>()
   for next in stretches {
+    invariant are_earlier(overlaps, readings) and are_of(open, readings)
+
     open.retain(it => it.marker == next.marker and it.end > next.start)
     for it in open {
+      invariant are_earlier(overlaps, readings)
+
       (earlier, later) = (min(it.reading, next.reading), max(it.reading, next.reading))
       overlaps[later].get_or_insert(earlier, 0) += weight(bytes[next.start..min(it.end, next.end)])
     }

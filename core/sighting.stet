@@ -6,6 +6,7 @@ import ./encoding { Encoding }
 import ./forms
 import ./layer { Layer }
 import ./marker { Marker }
+import ./span { Span }
 
 // A marker's characters from `from` up to `to`, which show at the places from `first` to `last`.
 pub data Run { from: Int, to: Int, first: Int, last: Int }
@@ -39,6 +40,13 @@ pub data Sighting { marker: Int, runs: List<Run>, encodings: List<Encoding> = []
 pub fn Sighting.shown(self) -> Int { @runs.sum(run => run.size()) }
 pub fn Sighting.first(self) -> Int { @runs[0].first }
 pub fn Sighting.last(self) -> Int { @runs[@runs.size - 1].last }
+
+// The range that holds all of its runs.
+pub fn Sighting.extent(self) -> Span {
+  require @runs.all(run => @first() <= run.first and run.last <= @last())
+
+  Span { start: @first(), end: @last() + 1 }
+}
 
 // Whether the runs show a character that their marker's policy doesn't allow, and either the whole
 // value or a piece that can't be any marker's allowed fragment.
