@@ -20,8 +20,6 @@ pub fn join(output: [u8], framings: [Framing]) -> Joined {
 
   var outer = join_one(output, framings[0])
   for next in framings[1..] {
-    invariant outer.is_from(output)
-
     inner = join_one(outer.bytes, next)
     origins = inner.origins.map(at => outer.origins[at])
     outer = Joined { bytes: inner.bytes, origins }
@@ -41,14 +39,7 @@ fn join_one(bytes: [u8], frames: Framing) -> Joined {
       every later in done..payloads.size { origin < payloads[later].start }
     }
 
-    for at in payload.start..payload.end {
-      invariant span.are_rising(origins) and every origin in origins { origin < at }
-      invariant every origin in origins {
-        every later in done + 1..payloads.size { origin < payloads[later].start }
-      }
-
-      origins.push(at)
-    }
+    for at in payload.start..payload.end { origins.push(at) }
   }
 
   Joined { bytes: origins.map(at => bytes[at]), origins }

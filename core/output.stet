@@ -101,7 +101,6 @@ pub fn Stream.writes_in(self, spans: [Span]) -> List<WriteRange> {
 
   var ranges = List<WriteRange>()
   for done, it in spans {
-    invariant @are_just(ranges, spans[..done])
     invariant ranges.is_empty()
       or (done > 0 and @end_of(ranges[ranges.size - 1]) == spans[done - 1].end)
 

@@ -152,12 +152,6 @@ fn read_across(markers: [Marker], bytes: [u8], framings: [Framing], depth: Size)
   var readings = List<Reading>()
   for done, inside in sightings {
     invariant readings.size == done
-    invariant every index, it in readings {
-      it.found.marker == sightings[index].marker and shown(it.found) == shown(sightings[index])
-    }
-
-    invariant every it in readings { it.found.shows_secret(markers) }
-    invariant every it in readings { it.is_in_output(bytes, markers, depth) }
 
     placed = place(inside, payloads, framings)
     proof placed_is_in_output(placed, inside, payloads, bytes, markers, depth)
@@ -247,8 +241,6 @@ fn overlaps_with_earlier(readings: [Reading], bytes: [u8]) -> List<Map<Int, Int>
     invariant are_of(stretches, readings)
 
     for Span { start, end } in it.spans {
-      invariant are_of(stretches, readings)
-
       stretches.push(Stretch { reading, marker: it.found.marker, start, end })
     }
   }

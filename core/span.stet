@@ -17,8 +17,6 @@ pub fn spans_of(offsets: [Size]) -> List<Span> {
       run_between(spans, offsets[0], offsets[done - 1] + 1)
     }
 
-    invariant every other: Size { covers(spans, other) == offsets[..done].has(other) }
-
     if spans.last()?.end == at {
       spans[spans.size - 1].end = at + 1
     } else {

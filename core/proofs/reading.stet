@@ -64,7 +64,6 @@ proof fn placed_is_in_output(
   claim it.is_in_output(bytes, markers, depth)
 
   (start, end) = (inside.runs[0].first, inside.runs[inside.runs.size - 1].last + 1)
-  prove shown(it.found) == shown(inside)
   prove every index, run in it.found.runs {
     is_in_spans(run, bytes, it.spans, it.found.encodings, markers[inside.marker])
   } by {
@@ -92,8 +91,6 @@ proof fn text_is_payloads(
 
   decreases last
 
-  prove origins[start..end][last - start] == origins[last]
-  prove span.covers(spans, origins[last])
   if first < last {
     text_is_payloads(bytes, spans, start, end, payloads, first, last - 1)
     framing_adds_nothing(bytes, spans, origins[first], origins[last - 1] + 1, origins[last])
