@@ -1,7 +1,13 @@
 # Notes
 
 ## Open questions about the spec
-None.
+- **Can framing be part of a "longer number" in rule 3?** It's taken not to be, since payloads are
+  judged as any output is. So `00000030: 3431 3038 2a2a 2a2a 3433 3531` is flagged as `4108****4351`,
+  though its offset ends in the hex of a 0. But hex in groups of four with no offsets looks the same,
+  and each line's first group is taken for one. So `14108 ****4351` in that form is now flagged if
+  just its first `1` falls in that group, as it is if a record's opening ends with that `1`.
+- **May a dump be declared?** The ticket only declares records and chunks. A dump is accepted in a
+  stack too, as in `[:chunks, :dump]`. Declared alone, it changes nothing, and nor does an empty stack.
 
 ## Rules that must always hold
 1. If my whole secret reached a destination, under any supported encodings up to the depth that I
@@ -89,4 +95,6 @@ None.
   then as many groups of 2 or 4 hex digits as fit in 16 bytes, each after one or two spaces. No ASCII
   letter or digit touches an offset or a group, and offsets aren't checked. A line's row is the one
   with most bytes, and the first in a tie.
-- A part that a framed finding includes isn't reported again, but a copy between its spans is.
+- Readings with different framings are one leak if their spans share more than half of the smaller
+  one's bytes, not counting blanks. But what's found as written only gives way to a finding that it
+  lies within, so a part that begins in the framing before that finding is reported too.
