@@ -26,6 +26,7 @@ pub fn has_empty_delimiter(framing: Framing) -> Bool {
 
 // Where the payloads are, in order. Some may be empty.
 pub fn payloads(bytes: [u8], framing: Framing) -> List<Span> {
+  require not has_empty_delimiter(framing)
   claim span.are_in_order(result)
 
   match framing {
@@ -36,7 +37,6 @@ pub fn payloads(bytes: [u8], framing: Framing) -> List<Span> {
 }
 
 fn record_payloads(bytes: [u8], opening: [u8], closing: [u8]) -> List<Span> {
-  require not opening.is_empty() and not closing.is_empty()
   claim span.are_in_order(result)
 
   var spans = List<Span>(), at = 0
