@@ -94,6 +94,14 @@ proof fn leap_is_in_gap(layer: Layer, at: Int, set: AsciiSet) {
   first = layer.next(at)
   second = leap(layer.nodes, layer.leaps, first, gap)
   third = leap(layer.nodes, layer.leaps, second, gap)
+
+  // Whatever is in the narrowest gap is in the set too.
+  prove every byte: u8 {
+    if gap.has(byte) { set.has(byte) }
+  }
+
+  prove layer.leaps[at] == leap(layer.nodes, layer.leaps, third, gap)
+  prove layer.skipped(first, set) == layer.skipped(at, set)
   if gap.has(layer.byte(first)) { leap_is_in_gap(layer, first, set) }
   if gap.has(layer.byte(second)) { leap_is_in_gap(layer, second, set) }
   if gap.has(layer.byte(third)) { leap_is_in_gap(layer, third, set) }
