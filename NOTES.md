@@ -1,13 +1,12 @@
 # Notes
 
 ## Open questions about the spec
-- **Can framing be part of a "longer number" in rule 3?** It's taken not to be, since payloads are
-  judged as any output is. So `00000030: 3431 3038 2a2a 2a2a 3433 3531` is flagged as `4108****4351`,
-  though its offset ends in the hex of a 0. But hex in groups of four with no offsets looks the same,
-  and each line's first group is taken for one. So `14108 ****4351` in that form is now flagged if
-  just its first `1` falls in that group, as it is if a record's opening ends with that `1`.
-- **May a dump be declared?** The ticket only declares records and chunks. A dump is accepted in a
-  stack too, as in `[:chunks, :dump]`. Declared alone, it changes nothing, and nor does an empty stack.
+- **Should a limit keep just the earliest findings, whatever they show?** It's taken not to, since
+  rules 1, 7 and 8 outrank that wish. So `****24351` and then the whole card, with a limit of 1, gives
+  the whole card with 1 more. "Other rules" says just when a later finding is kept.
+- **Is a leak that a limit leaves out still "reported", in rule 8?** It's taken to be, since `more`
+  counts it. So a framed finding can take the place of one that would be kept with no framing, as long
+  as a finding that's kept shows as much. Keeping both could take more findings than the limit.
 
 ## Rules that must always hold
 1. If my whole secret reached a destination, under any supported encodings up to the depth that I
@@ -24,6 +23,9 @@
    wherever the frames and writes were cut.
 8. A framing never hides a leak: whatever is found without it is still reported, alone or within a
    finding that shows at least as much.
+9. A limit never changes whether my check passes.
+10. For each marker and destination, the findings kept and their counts of more add up to the number
+    that I'd get with no limit.
 
 ## Other rules
 - A policy belongs to its marker, and is the same for every destination.
@@ -32,6 +34,10 @@
 - An allowed fragment wins over a neighbor that matches by chance. So with the last four allowed,
   `a****wxyz` isn't flagged, since that `a` could end any word.
 - Findings are in the order of each destination's first write, and then by offset.
+- A limit keeps the earliest findings of a marker in a destination. But if none of those is whole and
+  a later one is, the first whole one takes the last place. If none at all is whole, and the same
+  search with no framing would keep one that shows more than any of the earliest, the first that shows
+  that much takes the last place. So `more` can count findings that came before its own.
 - If a leak can be read in several ways, the finding is the one that shows the most, then has the
   fewest pieces, and then the fewest encodings. So a layer that changed nothing isn't listed. A
   wrapped escape wins over a continued line that shows as much. After that, the fewest framings win,
@@ -62,6 +68,9 @@
 - Where a mask has to be the size of what it hides, that's what lies between its two pieces. So
   `order 14108 ************4351` isn't flagged. A character or two on its other side, which could be
   chance, don't stop it from hiding all the rest, unless they're allowed and aren't in a number.
+- Framing is no part of a longer number, since payloads are judged as any output is. So
+  `00000030: 3431 3038 2a2a 2a2a 3433 3531` is flagged as `4108****4351`, though its offset ends in
+  the hex of a 0.
 - A number that's only partly escaped isn't read whole, since each layer is judged by itself. So
   `%314108 ****4351` and `03%2E4108 ****4351` are flagged.
 - A value with an escaped blank that's wrapped after its backslash, and another escape that's wrapped
@@ -95,6 +104,8 @@
   then as many groups of 2 or 4 hex digits as fit in 16 bytes, each after one or two spaces. No ASCII
   letter or digit touches an offset or a group, and offsets aren't checked. A line's row is the one
   with most bytes, and the first in a tie.
+- A dump may be declared in a stack, as in `[:chunks, :dump]`. Declared alone, it changes nothing, and
+  nor does an empty stack.
 - Readings with different framings are one leak if their spans share more than half of the smaller
   one's bytes, not counting blanks. But what's found as written only gives way to a finding that it
   lies within, so a part that begins in the framing before that finding is reported too.
