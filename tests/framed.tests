@@ -196,3 +196,9 @@ test "a row's offset doesn't make a longer number of a masked value" {
   expect only(search("00000030: 3431 3038 2a2a 2a2a 3433 3531")).visible == "4108********4351"
   expect search("00000030: 3134 3130 382a 2a2a 2a34 3335 31").is_empty()
 }
+
+// These are " 14108 ****4351;" and "   14108 ****4351;".
+test "in hex with no offsets, a line's first group is no part of a longer number" {
+  expect only(search("2031 3431 3038 202a 2a2a 2a34 3335 313b")).visible == "4108********4351"
+  expect search("2020 2031 3431 3038 202a 2a2a 2a34 3335 313b").is_empty()
+}
