@@ -7,6 +7,7 @@ import ./core/finding
 import ./core/forms
 import ./core/framing
 import ./core/joined
+import ./core/limits
 import ./core/marker { Marker }
 import ./core/output
 import ./core/reading
@@ -22,6 +23,7 @@ pub type Framing = framing.Framing
 pub type EmptyDelimiter = framing.EmptyDelimiter
 pub type Finding = finding.Finding
 pub type Leaked = finding.Leaked
+pub type Limit = limits.Limit
 pub type Piece = finding.Piece
 pub type Span = span.Span
 pub type Encoding = encoding.EncodingName
@@ -116,8 +118,14 @@ fn Markers.plant(edit self, name: Str, shape: Shape, policy: Policy) -> Text fai
 
 // Finds each place where a marker reached a destination, across any framings and under up to
 // `depth` encodings. The findings are in the order of the destinations' first writes, and then of
-// their offsets.
-pub fn Markers.search(self, written: Output, depth: Size = default_depth) -> List<Finding> {
+// their offsets. A limit keeps that many for each marker in each destination. They're the earliest,
+// except that a whole value is never left out for parts.
+pub fn Markers.search(
+  self,
+  written: Output,
+  depth: Size = default_depth,
+  limit: Limit? = none,
+) -> List<Finding> {
   claim every found in result { finding.shows_secret(found, @planted) }
 
   // If a whole value reached a destination, in any of the forms, a finding says so.
@@ -151,6 +159,12 @@ pub fn Markers.search(self, written: Output, depth: Size = default_depth) -> Lis
   // What a finding says is true of the bytes that were written.
   claim every found in result { @is_true(found, written, depth) }
 
+  findings = @find_all(written, depth)
+  most = limit else return findings
+  limits.apply(findings, most)
+}
+
+fn Markers.find_all(self, written: Output, depth: Size) -> List<Finding> {
   var findings = List<Finding>()
   for destination, stream in output.streams_of(written) {
     stacks = output.stacks_of(written, destination)
@@ -171,10 +185,11 @@ spec fn Markers.is_true(self, found: Finding, written: Output, depth: Int) -> Bo
     and finding.is_true(found, stream, @planted, depth)
 }
 
-// Fails with all of the findings, if there are any.
-pub fn Markers.check(self, written: Output, depth: Size = default_depth) fails Leaked {
+// Fails with a search's findings, if there are any.
+pub fn Markers.check(self, written: Output, depth: Size = default_depth, limit: Limit? = none)
+    fails Leaked {
   claim fails == not @search(written, depth).is_empty()
 
-  findings = @search(written, depth)
+  findings = @search(written, depth, limit)
   if not findings.is_empty() { fail Leaked { findings } }
 }

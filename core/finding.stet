@@ -37,6 +37,10 @@ pub data Finding {
 
   // The runs of characters that showed. There's more than one if a mask hid the value's middle.
   pieces: List<Piece>,
+
+  // How many findings of this marker in this destination a limit left out, if this is the last one
+  // that it kept. Otherwise it's 0.
+  more: Size = 0,
 }
 
 // The value's characters from `from` up to `to`, which are in the bytes from `start` up to `end`,
@@ -56,8 +60,9 @@ Finding is Shown {
 
     labels = @framings.map(framing.label)
     across = if labels.is_empty() { "" } else { "across {labels.join(" > ")}, " }
+    rest = if @more == 0 { "" } else { ", and {@more} more" }
     "{@marker} reached {@destination}, line {@line}, bytes {@start}..{@end}, {across}as {form}: "
-      + "{amount} characters ({@visible})"
+      + "{amount} characters ({@visible}){rest}"
   }
 }
 
@@ -67,7 +72,8 @@ pub data Leaked { findings: List<Finding> }
 Leaked is Shown {
   fn text(self) -> Text {
     lines = @findings.map(finding => "\n  {finding}")
-    "found {@findings.size.with_noun("leak", "leaks")}:{lines.join("")}"
+    count = @findings.sum(finding => 1 + finding.more)
+    "found {count.with_noun("leak", "leaks")}:{lines.join("")}"
   }
 }
 
