@@ -119,7 +119,7 @@ fn Markers.plant(edit self, name: Str, shape: Shape, policy: Policy) -> Text fai
 // Finds each place where a marker reached a destination, across any framings and under up to
 // `depth` encodings. The findings are in the order of the destinations' first writes, and then of
 // their offsets. A limit keeps that many for each marker in each destination. They're the earliest,
-// except that a whole value is never left out for parts.
+// unless those would hide that a whole value leaked, or show less than they would with no framing.
 pub fn Markers.search(
   self,
   written: Output,
@@ -161,7 +161,11 @@ pub fn Markers.search(
 
   findings = @find_all(written, depth)
   most = limit else return findings
-  limits.apply(findings, most)
+
+  // Only a framed part can take the place of a larger finding, so the second search is seldom run.
+  has_framed_part = findings.any(it => not it.framings.is_empty() and not it.is_complete())
+  unframed = if has_framed_part { @find_unframed(written, depth) } else { [] }
+  limits.apply(findings, most, limits.apply(unframed, most, []))
 }
 
 fn Markers.find_all(self, written: Output, depth: Size) -> List<Finding> {
@@ -175,6 +179,17 @@ fn Markers.find_all(self, written: Output, depth: Size) -> List<Finding> {
     }
 
     findings.append(described)
+  }
+
+  findings
+}
+
+// What would be found if no framing were read, not even a dump.
+fn Markers.find_unframed(self, written: Output, depth: Size) -> List<Finding> {
+  var findings = List<Finding>()
+  for destination, stream in output.streams_of(written) {
+    readings = reading.find_leaks(@planted, stream.bytes, [], depth)
+    findings.append(finding.describe(readings, @planted, destination, stream))
   }
 
   findings

@@ -21,11 +21,13 @@ fn Tally.add(edit self, priority: Size) {
 }
 
 // Keeps each group's earliest findings, but holds its last place until one of its highest priority
-// is among them.
-pub fn apply(findings: [Finding], limit: Limit) -> List<Finding> {
+// is among them. `unframed` is what the limit would keep if no framing were read.
+pub fn apply(findings: [Finding], limit: Limit, unframed: [Finding]) -> List<Finding> {
+  floors = most_shown(unframed)
+
   var totals = Map<Group, Tally>()
   for found in findings {
-    totals.get_or_insert(group_of(found), Tally {}).add(priority_of(found))
+    totals.get_or_insert(group_of(found), Tally {}).add(priority_of(found, floors))
   }
 
   var kept = List<Finding>(), tallies = Map<Group, Tally>()
@@ -33,7 +35,7 @@ pub fn apply(findings: [Finding], limit: Limit) -> List<Finding> {
     group = group_of(found)
     total = totals[group]
     var tally = tallies.get(group) else Tally {}
-    tally.add(priority_of(found))
+    tally.add(priority_of(found, floors))
     if tally.count < limit or (tally.count == limit and tally.priority == total.priority) {
       kept.push(Finding {
         ..found,
@@ -47,7 +49,19 @@ pub fn apply(findings: [Finding], limit: Limit) -> List<Finding> {
   kept
 }
 
-// A count can't tell anyone that their whole secret leaked.
-fn priority_of(found: Finding) -> Size {
-  if found.is_complete() { 1 } else { 0 }
+// A count can't tell anyone that their whole secret leaked. Nor may a framing make a leak look
+// smaller, by filling the places with findings that show less than their group's floor.
+fn priority_of(found: Finding, floors: Map<Group, Int>) -> Size {
+  if found.is_complete() { return 2 }
+  if floors.get(group_of(found)) is some(floor) and found.shown < floor { 0 } else { 1 }
+}
+
+fn most_shown(findings: [Finding]) -> Map<Group, Int> {
+  var most = Map<Group, Int>()
+  for found in findings {
+    edit shown = most.get_or_insert(group_of(found), found.shown)
+    shown = max(shown, found.shown)
+  }
+
+  most
 }

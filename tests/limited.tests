@@ -114,3 +114,32 @@ test "an early part doesn't give way to a second whole value, or to a larger par
   expect places(search(log("{card}\npaid ****24351\n{card}\n"), 2)) == "0..16+0 26..31+1"
   expect places(search(log("paid ****24351\npaid ****947524824351\n"), 1)) == "9..14+1"
 }
+
+// The card's first characters, which are only found across the records.
+fn framed_part(size: Int) -> Text { "INFO {card[..6]}\nINFO {card[6..size]};\n" }
+
+fn amounts(findings: [Finding]) -> Text { findings.map(it => "{it.shown}+{it.more}").join(" ") }
+
+test "a framed part doesn't take the place of a larger one that's kept with no framing" {
+  text = framed_part(9) + "WARN {card[..12]};\nWARN {card[..14]};\n"
+  expect amounts(search(log(text), 1)) == "12+1"
+  expect amounts(search(records(text), 1)) == "12+2"
+  expect amounts(search(records(text), 2)) == "9+0 14+1"
+}
+
+test "nor does it if the larger one lies within another framed part" {
+  text = framed_part(9) + "INFO {card[..12]}\nINFO {card[12..14]};\n"
+  expect amounts(search(log(text), 1)) == "12+0"
+  expect amounts(search(records(text), 1)) == "14+1"
+}
+
+test "nor does a part in a dump, which nobody declared" {
+  output = log("0000: 3431 3038 3934\n0006: 3735 32\n;{card[..12]}")
+  expect amounts(search(output, none)) == "9+0 12+0"
+  expect amounts(search(output, 1)) == "12+1"
+}
+
+test "an early framed part is kept if nothing larger would be with no framing" {
+  later = each(framed_part(12) + framed_part(14), "WARN {card[..9]};\nWARN {card[..14]};\n")
+  expect places(search(records(framed_part(9) + later), 1)) == "5..20+2"
+}
