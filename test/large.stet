@@ -81,7 +81,8 @@ fn main() -> u8 {
     }
   }
 
-  if is_every_leak_found(markers, password, kilobytes * 1000 / 20) { 0 } else { 1 }
+  if not is_every_leak_found(markers, password, kilobytes * 1000 / 20) { return 1 }
+  if is_every_leak_counted(markers, password, kilobytes * 1000 / 50) { 0 } else { 1 }
 }
 
 // Output that's all leaks, written a few bytes at a time, mustn't take quadratic time either.
@@ -95,6 +96,23 @@ fn is_every_leak_found(markers: Markers, password: Str, count: Int) -> Bool {
   findings = markers.search(output)
   if not is_quick("all_leaks", Clock.monotonic() - start, count * 20 / 1000) { return false }
   findings.map(it => (it.line, Int(it.start))) == List.filled_by(count, at => (at + 1, at * 20 + 3))
+}
+
+// Nor may a limit, with many findings in one destination and a few in each of many others.
+fn is_every_leak_counted(markers: Markers, password: Str, requests: Int) -> Bool {
+  var output = Output()
+  output.declare("log", [:records("<", ">")])
+  for request in 0..requests {
+    output.write("log", "<{password[..4]}><{password[4..8]};>\n")
+    output.write("reply {request}", "{password};".repeat(2))
+  }
+
+  output.write("log", password)
+  start = Clock.monotonic()
+  findings = markers.search(output, limit: 1)
+  if not is_quick("limited", Clock.monotonic() - start, requests * 50 / 1000) { return false }
+  findings.all(it => it.is_complete())
+    and findings.map(it => Int(it.more)) == [requests] + List.filled(requests, 1)
 }
 
 // Prints a search's time. The limit is many times what any of them takes, even on a slow machine.

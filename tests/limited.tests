@@ -1,4 +1,5 @@
 import canary { Finding, Leaked, Limit, Markers, Output, Policy, Span }
+import codec
 import ./frames { lines }
 import ./helpers { only }
 
@@ -142,4 +143,64 @@ test "nor does a part in a dump, which nobody declared" {
 test "an early framed part is kept if nothing larger would be with no framing" {
   later = each(framed_part(12) + framed_part(14), "WARN {card[..9]};\nWARN {card[..14]};\n")
   expect places(search(records(framed_part(9) + later), 1)) == "5..20+2"
+}
+
+type Secret = card | password
+type Destination = log | reply
+type Form = plain | hex | cut | cut_late
+
+table Amount | size: Int {
+  small      | 10
+  medium     | 12
+  large      | 14
+  whole      | 16
+}
+
+data Leak { secret: Secret, destination: Destination, form: Form, amount: Amount }
+type Leaks = List<Leak> where it.size <= 24
+
+fn written(leaks: [Leak]) -> Output {
+  var output = Output()
+  for leak in leaks {
+    part = (if leak.secret is :card { card } else { password })[..leak.amount.size]
+    output.write(leak.destination.name, match leak.form {
+      :plain => "INFO {part};\n"
+      :hex => "WARN {codec.hex(part)};\n"
+      :cut => "INFO {part[..5]}\nINFO {part[5..10]}\nINFO {part[10..]};\n"
+      :cut_late => "INFO {part[..9]}\nINFO {part[9..]};\n"
+    })
+  }
+
+  output
+}
+
+fn like(found: Finding, findings: [Finding]) -> List<Finding> {
+  findings.filter(it => it.marker == found.marker and it.destination == found.destination)
+}
+
+// A plain model of a limit, on the findings of one marker in one destination.
+fn kept_of(group: [Finding], limit: Int, unframed: [Finding]) -> List<Finding> {
+  if group.size <= limit { return group }
+
+  needed = (group.filter(it => it.is_complete()) + unframed).map(it => it.shown).max() else 0
+  first = group.find_where(it => it.shown >= needed) else panic("a framing hid a leak")
+  group[..limit - 1] + [Finding { ..group[max(first, limit - 1)], more: group.size - limit }]
+}
+
+test "a limit agrees with a plain model, on any mix of leaks" (leaks: Leaks) {
+  var output = written(leaks)
+  output.declare("log", [lines])
+  (all, unframed) = (search(output, none), search(written(leaks), none))
+  for limit in 1..=4 {
+    expected = all.filter_map(found => {
+      kept = kept_of(like(found, all), limit, kept_of(like(found, unframed), limit, []))
+      kept.first_where(it => Finding { ..it, more: 0 } == found)
+    })
+
+    expect search(output, limit) == expected
+    if all.size > 0 {
+      leaked = failure(output, limit)
+      expect leaked.findings == expected and "{leaked}".starts_with("found {all.size} leak")
+    }
+  }
 }
