@@ -7,7 +7,7 @@ import ./core/finding
 import ./core/forms
 import ./core/framing
 import ./core/joined
-import ./core/limits
+import ./core/limits { Group }
 import ./core/marker { Marker }
 import ./core/output
 import ./core/reading
@@ -126,6 +126,8 @@ pub fn Markers.search(
   depth: Size = default_depth,
   limit: Limit? = none,
 ) -> List<Finding> {
+  spec all = @find_all(written, depth)
+
   claim every found in result { finding.shows_secret(found, @planted) }
 
   // If a whole value reached a destination, in any of the forms, a finding says so.
@@ -149,15 +151,28 @@ pub fn Markers.search(
     }
   }
 
-  // A framing never hides what's found without it.
+  // A framing never hides what's found without it. Only a limit that's exceeded leaves it out.
   claim every destination, stream in output.streams_of(written) {
     every plain in search.find_leaks(@planted, stream.bytes, depth) {
       finding.take_in(result, plain, @planted, destination)
+        or (limit is some(most)
+          and @planted.get(plain.marker) is some(planted)
+          and Group { marker: planted.name, destination }.count_in(all) > most)
     }
   }
 
   // What a finding says is true of the bytes that were written.
   claim every found in result { @is_true(found, written, depth) }
+
+  // A limit keeps just that many of each group's findings, as they are, and counts the others.
+  claim if limit is none { result == all }
+  claim if limit is some(most) {
+    every group: Group { group.count_in(result) == min(most, group.count_in(all)) }
+  }
+
+  claim every group: Group { group.leaks_in(result) == group.count_in(all) }
+  claim every found in result { limits.is_among(found, all) }
+  claim result.is_empty() == all.is_empty()
 
   findings = @find_all(written, depth)
   most = limit else return findings
@@ -165,10 +180,65 @@ pub fn Markers.search(
   // Only a framed part can take the place of a larger finding, so the second search is seldom run.
   has_framed_part = findings.any(it => not it.framings.is_empty() and not it.is_complete())
   unframed = if has_framed_part { @find_unframed(written, depth) } else { [] }
-  limits.apply(findings, most, limits.apply(unframed, most, []))
+  kept = limits.apply(findings, most, limits.apply(unframed, most, []))
+  proof @whole_is_kept(findings, kept, written, depth)
+  kept
 }
 
+proof fn Markers.whole_is_kept(self, all: [Finding], kept: [Finding], written: Output, depth: Int) {
+  require every found in all { @is_true(found, written, depth) }
+  require every group: Group {
+    if group.is_whole_in(all) { group.is_whole_in(kept) }
+  }
+
+  require every found in kept { limits.is_among(found, all) }
+
+  claim every destination: Text {
+    every planted in @planted {
+      if finding.has_whole(all, planted, destination) {
+        finding.has_whole(kept, planted, destination)
+      }
+    }
+  } by {
+    prove every found in all {
+      if found.marker == planted.name { found.size == planted.value.size }
+    }
+
+    prove Group { marker: planted.name, destination }.is_whole_in(all)
+  }
+}
+
+// A search with no limit.
 fn Markers.find_all(self, written: Output, depth: Size) -> List<Finding> {
+  claim every found in result { finding.shows_secret(found, @planted) }
+
+  claim every destination, stream in output.streams_of(written) {
+    every planted in @planted {
+      if forms.has_whole(stream.bytes, planted, depth) {
+        finding.has_whole(result, planted, destination)
+      }
+    }
+  }
+
+  claim every destination, stream in output.streams_of(written) {
+    every framings in output.stacks_of(written, destination) {
+      every planted in @planted {
+        if framings.size > 0
+            and forms.has_whole(joined.join(stream.bytes, framings).bytes, planted, depth) {
+          finding.has_whole(result, planted, destination)
+        }
+      }
+    }
+  }
+
+  claim every destination, stream in output.streams_of(written) {
+    every plain in search.find_leaks(@planted, stream.bytes, depth) {
+      finding.take_in(result, plain, @planted, destination)
+    }
+  }
+
+  claim every found in result { @is_true(found, written, depth) and found.more == 0 }
+
   var findings = List<Finding>()
   for destination, stream in output.streams_of(written) {
     stacks = output.stacks_of(written, destination)
@@ -203,6 +273,7 @@ spec fn Markers.is_true(self, found: Finding, written: Output, depth: Int) -> Bo
 // Fails with a search's findings, if there are any.
 pub fn Markers.check(self, written: Output, depth: Size = default_depth, limit: Limit? = none)
     fails Leaked {
+  // A limit never changes whether it passes.
   claim fails == not @search(written, depth).is_empty()
 
   findings = @search(written, depth, limit)

@@ -255,6 +255,7 @@ pub spec fn tells_of(it: Finding, told: Reading, markers: [Marker], stream: Stre
     and it.marker == planted.name
     and it.framings == told.framings
     and it.spans == told.spans
+    and it.more == 0
     and are_named(found.encodings, it.encodings)
     and it.shown == found.runs.sum(run => run.to - run.from)
     and is_placed(it, stream)
