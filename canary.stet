@@ -200,10 +200,6 @@ proof fn Markers.whole_is_kept(self, all: [Finding], kept: [Finding], written: O
       }
     }
   } by {
-    prove every found in all {
-      if found.marker == planted.name { found.size == planted.value.size }
-    }
-
     prove Group { marker: planted.name, destination }.is_whole_in(all)
   }
 }
