@@ -1,12 +1,7 @@
 # Notes
 
 ## Open questions about the spec
-- **Should a limit keep just the earliest findings, whatever they show?** It's taken not to, since
-  rules 1, 7 and 8 outrank that wish. So `****24351` and then the whole card, with a limit of 1, gives
-  the whole card with 1 more. "Other rules" says just when a later finding is kept.
-- **Is a leak that a limit leaves out still "reported", in rule 8?** It's taken to be, since `more`
-  counts it. So a framed finding can take the place of one that would be kept with no framing, as long
-  as a finding that's kept shows as much. Keeping both could take more findings than the limit.
+None.
 
 ## Rules that must always hold
 1. If my whole secret reached a destination, under any supported encodings up to the depth that I
@@ -22,7 +17,7 @@
 7. If my whole secret is in a framing's joined payloads, under encodings up to my depth, I'm told so,
    wherever the frames and writes were cut.
 8. A framing never hides a leak: whatever is found without it is still reported, alone or within a
-   finding that shows at least as much.
+   finding that shows at least as much. A leak that a limit counts in `more` is reported.
 9. A limit never changes whether my check passes.
 10. For each marker and destination, the findings kept and their counts of more add up to the number
     that I'd get with no limit.
