@@ -1,7 +1,9 @@
 # Notes
 
 ## Open questions about the spec
-None.
+- **Should `*********4824***` be reported?** Its masks fit, and it shows 4 digits. It's taken not to
+  be, since how much has to show was to stay as it is, and one piece from the middle needs 6 digits
+  before a mask of just three.
 
 ## Rules that must always hold
 1. If my whole secret reached a destination, under any supported encodings up to the depth that I
@@ -21,6 +23,8 @@ None.
 9. A limit never changes whether my check passes.
 10. For each marker and destination, the findings kept and their counts of more add up to the number
     that I'd get with no limit.
+11. If every mask is just the size of what it hides, and enough shows, I get one finding that says
+    just what showed, whatever the value's characters are. A full stop after it changes nothing.
 
 ## Other rules
 - A policy belongs to its marker, and is the same for every destination.
@@ -34,18 +38,20 @@ None.
   search with no framing would keep one that shows more than any of the earliest, the first that shows
   that much takes the last place. So `more` can count findings that came before its own.
 - If a leak can be read in several ways, the finding is the one that shows the most, then has the
-  fewest pieces, and then the fewest encodings. So a layer that changed nothing isn't listed. A
-  wrapped escape wins over a continued line that shows as much. After that, the fewest framings win,
-  and then the earliest declared, with a dump last.
+  fewest pieces, then has masks that fit between them, and then the fewest encodings. So a layer that
+  changed nothing isn't listed. A wrapped escape wins over a continued line that shows as much. After
+  that, the fewest framings win, and then the earliest declared, with a dump last.
 - A neighboring character that happens to be the value's next one is counted as shown. So is one
-  that fits just past a mask, even if it's what's left of an escape.
+  that fits just past a mask, even if it's what's left of an escape. But if masks that fit make up
+  all the rest of a leaked value, it takes 3 characters or 4 digits to count past a blank.
 - In base64, a finding covers each character that holds any of the value's bits.
 - Chunks of base64 are only joined if each has just the padding that fills its last group.
 - A finding runs from its first shown character to its last, and leaves out a mask at either end.
 - A mask has at least three characters, or exactly as many as it hides. `…` counts as three.
 - A masked value that ends in dots needs one more character to show, since "order 4111..." is common.
 - A piece from the middle, between two masks, needs two more, unless the second mask has just as
-  many characters as it hides, and not three. That passes over "*** 1024 ***".
+  many characters as it hides, and not three. That passes over "*** 1024 ***". Several pieces need
+  no more if all their masks fit.
 - A piece that's allowed only counts toward those sizes if masks account for all the rest of the
   value. So in "order 347524 ****4351" the order number is judged by itself.
 - Pieces are separate findings, each judged by itself, if they're parted by other text, such as
@@ -74,7 +80,10 @@ None.
   and so are those of one that starts inside another.
 - One dot between two digits never stands for a hidden character. A value may go on past one, with
   nothing hidden, if what follows ends the value or has 3 characters or 4 digits.
-- A dot just after a mask is part of it, even if it ends a sentence.
+- A dot just after a mask is part of it, unless the value's masks all fit without that full stop. So
+  is a mask's character past a blank, but after one piece from the middle, more of the same
+  character always is. So `**** 9475 **** **** ****` doesn't fit.
+- An `x`, or another mask's character, in a token's prefix is taken for part of a mask that it follows.
 - A line break in a mask, or between a mask and a piece, parts them.
 - A card number's groups may be parted by any run of blanks, `-` and `+`.
 - A part isn't flagged if each of its pieces reads the same as something that a marker of the set

@@ -1,5 +1,6 @@
 // Says what stands beside a node, so that a number can be read whole.
 
+import ./chars
 import ./layer { Layer, Node }
 import ./mask
 
@@ -25,6 +26,17 @@ pub data Before {
   is_past_point: Bool = false,
 
   mask_size: Int = 0,
+
+  // How much of that mask comes after a blank, if one is before it or where its character changes.
+  // It's 0 just after a blank that follows no mask.
+  mask_since_blank: Int? = none,
+}
+
+// Takes in one more of a mask's characters, and what came before that.
+fn Before.add_mask(edit self, earlier: Before, size: Int) {
+  if earlier.mask_size + size <= @mask_size { return }
+  @mask_size = earlier.mask_size + size
+  @mask_since_blank = earlier.mask_since_blank.map(it => it + size)
 }
 
 // A layer only links forward, so looking back takes a pass over all of it. That's put off until
@@ -48,8 +60,18 @@ fn look_back(layer: Layer) -> List<Before> {
     } else if mask.read_mask(layer, at, 1) is some(symbol) {
       if layer.nodes[at].inside is :outer_escape { continue }  // As the 58 of %58 is, in hex.
 
-      size = behind[at].mask_size + symbol.size
-      behind[symbol.next].mask_size = max(behind[symbol.next].mask_size, size)
+      // A separator after the mask may be a value's own character.
+      for next in [layer.next(symbol.last), symbol.next] {
+        behind[next].add_mask(behind[at], symbol.size)
+      }
+
+      is_new_mask =
+        mask.can_start(layer.byte(symbol.next)) and layer.byte(symbol.next) != layer.byte(at)
+      if is_new_mask and chars.blanks.has(layer.byte(layer.next(symbol.last))) {
+        behind[symbol.next].mask_since_blank = 0
+      }
+    } else if chars.blanks.has(layer.byte(at)) and behind[layer.next(at)].mask_size == 0 {
+      behind[layer.next(at)].mask_since_blank = 0
     }
   }
 

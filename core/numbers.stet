@@ -5,7 +5,7 @@ import ./judge
 import ./layer { Layer }
 import ./marker { Marker }
 import ./mask { Mask }
-import ./neighbors { Neighbors }
+import ./neighbors { Before, Neighbors }
 import ./sighting { Run }
 
 // A piece is read more than once: from its mask, from each of its characters, and from inside an
@@ -17,8 +17,13 @@ pub type Numbers { around: Neighbors, pieces: Set<Ending> }
 
 pub fn Numbers.new() -> Numbers { Numbers { around: Neighbors(), pieces: Set() } }
 
-pub fn Numbers.is_past_point(edit self, layer: Layer, at: Int) -> Bool {
-  @around.before(layer, at).is_past_point
+pub fn Numbers.before(edit self, layer: Layer, at: Int) -> Before { @around.before(layer, at) }
+
+// Whether a run of the marker at some index goes on into more digits, at either end.
+pub fn Numbers.is_in_number(edit self, layer: Layer, run: Run, index: Int) -> Bool {
+  neighbors.has_digit_after(layer, run.last)
+    or @pieces.has(Ending { marker: index, last: run.last })
+    or @around.before(layer, run.first).is_in_number
 }
 
 // A finding has the first so many of the runs, and this returns the least and the most. There's no
@@ -53,7 +58,7 @@ pub fn Numbers.bounds(
         or (after is not none and @around.before(layer, runs[0].first).is_in_number))
       and not judge.is_leak(runs[..head_size], :open, marker, markers) {
     @pieces.add(head)
-    least = try least_that_fit(try after, runs, head_size, head_size < most, marker)
+    least = try least_that_fit(layer, try after, runs, head_size, head_size < most, marker)
   }
 
   // Read from its mask, the last piece mustn't be taken to have that mask to itself.
@@ -81,6 +86,7 @@ fn Numbers.is_stray_tail(edit self, layer: Layer, runs: [Run], tail_start: Int) 
 
 // How many runs it takes for the first piece's mask to be just the size of what it hides.
 fn least_that_fit(
+  layer: Layer,
   after: Mask,
   runs: [Run],
   head_size: Int,
@@ -93,7 +99,12 @@ fn least_that_fit(
     if shares_mask(next, does_next_count, marker) { return none }
   }
 
-  if after.fits(marker.value.size - last.to) { head_size } else { none }
+  hidden = marker.value.size - last.to
+  if after.fits(hidden) or (hidden > 0 and after.fits_before_stop(layer, hidden)) {
+    head_size
+  } else {
+    none
+  }
 }
 
 // Whether a run shows that the mask beside it hides only what's between it and the piece on the

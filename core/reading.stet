@@ -210,11 +210,11 @@ fn one_for_each_leak(take readings: List<Reading>, bytes: [u8]) -> List<Reading>
   kept
 }
 
-fn best_first(it: Reading) -> (Int, Int, Int, Int) {
+fn best_first(it: Reading) -> (Int, Int, Bool, Int, Int) {
   claim result.0 == -shown(it.found)
 
   rank = sighting.rank(it.found)
-  (-rank.0, -rank.1, -rank.2, it.framings.size)
+  (-rank.0, -rank.1, not rank.2, -rank.3, it.framings.size)
 }
 
 // Blanks don't count, since what's a wrapped line to one reading may be framing to another.

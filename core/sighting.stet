@@ -35,7 +35,14 @@ pub spec fn are_in_order(runs: [Run]) -> Bool {
 
 // The marker is given by its index, and the outermost encoding comes first. There's at least one
 // run, and a mask between each two.
-pub data Sighting { marker: Int, runs: List<Run>, encodings: List<Encoding> = [] }
+pub data Sighting {
+  marker: Int,
+  runs: List<Run>,
+  encodings: List<Encoding> = [],
+
+  // Whether each of those masks is just the size of what it hides.
+  is_in_place: Bool,
+}
 
 pub fn Sighting.shown(self) -> Int { @runs.sum(run => run.size()) }
 pub fn Sighting.first(self) -> Int { @runs[0].first }
@@ -143,6 +150,6 @@ fn is_same_leak(a: Sighting, b: Sighting) -> Bool {
 }
 
 // The best view shows the most, and then is the simplest to explain.
-pub fn rank(found: Sighting) -> (Int, Int, Int) {
-  (found.shown(), -found.runs.size, -found.encodings.size)
+pub fn rank(found: Sighting) -> (Int, Int, Bool, Int) {
+  (found.shown(), -found.runs.size, found.is_in_place, -found.encodings.size)
 }

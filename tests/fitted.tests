@@ -2,7 +2,7 @@
 
 import canary { Markers, Policy }
 import random { Rng }
-import ./frames { frame }
+import ./frames { frame, lines }
 import ./helpers { only, search_framed, search_log }
 import ./model { Stack, hide_evenly }
 
@@ -40,6 +40,49 @@ test "a full stop doesn't hide a group from a card's middle" {
   markers = with_card(policy: Policy { allow_last: 4 })
   expect places(markers, "**** 9475 **** ****.") == [("****9475********", 5, 9)]
   expect places(markers, each("**** **** **** 4351.", "*** 9475 ***")).is_empty()
+}
+
+test "a full stop doesn't hide the start of a card in a fixed-width record" {
+  expect places(with_card(), "0004108************.") == [("4108************", 3, 7)]
+}
+
+test "a full stop doesn't move a piece that also reads the same one place earlier" {
+  var markers = Markers("seed 869")
+  expect markers.card_number("card").starts_with("44444")
+  expect places(markers, "*4444***********.") == [("*4444***********", 1, 5)]
+
+  token = markers.token("token", Policy { report_from: 2 }, size: 30, alphabet: "gh")
+  for at in 1..28 {
+    starred = "*".repeat(at) + token[at..at + 2] + "*".repeat(28 - at)
+    expect places(markers, starred + ".") == [(starred, at, at + 2)]
+  }
+}
+
+test "a mask that goes on past the value's end doesn't fit" {
+  rest = each("*", "..", " ****")
+  expect places(with_card(), "**** 9475 **** ****" + rest).is_empty()
+}
+
+test "a piece beyond a mask that could end the value counts if it's long, or touches the mask" {
+  (log, visible) = each(
+    ("4108 **** **** **** 4351", "4108********4351"),
+    ("4108************51", "4108**********51"),
+    ("41************4351", "41**********4351"),
+    ("4108 **** **** **** **** 51", "4108**********51"),
+    ("41 **** **** **** **** 4351", "41**********4351"),
+    ("41 ************** 51", "41************51"),
+    ("4108 **** **** **** 1 item", "4108************"),
+    ("line 4 ************4351", "************4351"),
+    ("410894752482435* 1 item", "410894752482435*"),
+  )
+
+  expect only(search_log(with_card(), log)).visible == visible
+}
+
+// As written, the 7 could be the card's last digit.
+test "masks that fit across a framing win over a guess that shows as much" {
+  finding = only(search_framed(with_card("seed 16"), "INFO 4***1***6***7*\nINFO **\n", [[lines]]))
+  expect finding.visible == "4***1***6***7***"
 }
 
 // A planted value, the size of its prefix, and how much of the rest has to show among masks.
@@ -93,17 +136,19 @@ test "masks that fit give one finding of just what showed, whatever the value an
     symbol = ["*", "x", "X", "#", "•"][rng.below(5)]
     text = planted.written(starred, symbol, edit rng)
 
-    // The words beside it may begin or end as the value does, or as a mask does.
-    (first, last) = (planted.value[..1], planted.value.last_bytes(1))
+    // The words beside it may begin or end as the value does, or as another mask does. But none
+    // ends with a prefix's first character, since "s **-*ive" also fits if its - is a separator.
+    (first, last) = (planted.value[planted.prefix_size..][..1], planted.value.last_bytes(1))
     is_enough = count >= planted.least + if is_like_banner(starred) { 2 } else { 0 }
-    choices = if is_enough { 6 } else { 3 }
+    choices = if is_enough { 6 } else { 2 }  // With too little, such a word can make up the rest.
     before = ["", "pw=", "paid. ", "~x ", "~{first} ", "~{first}\n"][rng.below(choices)]
-    after = ["", ";", " #~", " x~", " {last}~", "\n{last}~"][rng.below(choices)]
+    other_symbol = if symbol == "x" { "#" } else { "x" }
+    after = ["", ";", " {other_symbol}~", " ...", " {last}~", "\n{last}~"][rng.below(choices)]
 
     for stop in ["", "."] {
       log = before + text + stop + after
-      expect (log, search_log(planted.markers, log, 0).map(it => it.visible))
-        == (log, if is_enough { [starred] } else { [] })
+      expect search_log(planted.markers, log, 0).map(it => it.visible)
+        == if is_enough { [starred] } else { [] }
     }
   }
 }
@@ -141,6 +186,9 @@ test "masks that fit are read the same under any encodings, or across any framin
   encoded = hide_evenly(text, stack, edit rng)
   expect only(search_log(planted.markers, encoded, stack.size)).visible == starred
 
+  // As written, a framing's own digit can go on with the value, and a framing hides no such leak.
   framed = frame(text, edit rng)
-  expect only(search_framed(planted.markers, framed.bytes, [framed.framings], 1)).visible == starred
+  findings = search_framed(planted.markers, framed.bytes, [framed.framings], 1)
+  if findings.any(it => it.spans.any(span => framed.has_framing_in(span))) { return }
+  expect only(findings).visible == starred
 }

@@ -1,6 +1,6 @@
 // Plain writers and readers of each framing, which share no code with the package.
 
-import canary { Framing }
+import canary { Framing, Span }
 import codec
 import random { Rng }
 
@@ -9,6 +9,16 @@ pub const events: Framing = :records(`"t":"`, `"`)
 
 // Output, and the framings that it was put through, from the outside in.
 pub data Framed { bytes: List<u8>, framings: List<Framing> }
+
+// Whether a span has any of the framings' own letters or digits.
+pub fn Framed.has_framing_in(self, span: Span) -> Bool {
+  var inside = offsets(0, @bytes.size)
+  for framing in @framings {
+    inside = payload_offsets(inside.map(at => @bytes[at]), framing).map(at => inside[at])
+  }
+
+  any at in span.start..span.end { is_alphanumeric(@bytes, at) and not inside.has(at) }
+}
 
 // Puts text through one to three framings, each of which cuts it anywhere.
 pub fn frame(text: [u8], edit rng: Rng) -> Framed {
