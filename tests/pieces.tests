@@ -113,6 +113,21 @@ test "the digits of an escape don't lengthen the piece after it" {
   expect (finding.shown, finding.start) == (9, 5)
 }
 
+test "a long piece counts in full after a % or a backslash" {
+  var markers = Markers("seed")
+  expect markers.card_number("card", Policy { allow_last: 4 }) == "4108947524824351"
+  (log, shown, start, end) = each(
+    ("LIKE '%7524824351%'", 10, 7, 17),
+    ("LIKE '%47524824351%'", 11, 7, 18),
+    (`\x7524824351`, 10, 2, 12),
+  )
+
+  finding = only(search_log(markers, log))
+  expect (finding.shown, finding.start, finding.end) == (shown, start, end)
+  expect finding.encodings.is_empty()
+  expect search_log(markers, each("%224351%22", "%22****4351%22")).is_empty()
+}
+
 test "a policy can ask for pieces as short as one character, bare or masked" {
   size = each(1..=4)
   var markers = Markers("seed")
