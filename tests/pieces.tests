@@ -1,6 +1,8 @@
 import canary { Markers, Policy }
 import codec
+import random
 import ./helpers { only, search_log }
+import ./model { Stack, hide_evenly }
 
 test "a piece is reported with how much showed" {
   var markers = Markers("seed")
@@ -126,6 +128,38 @@ test "a long piece counts in full after a % or a backslash" {
   expect (finding.shown, finding.start, finding.end) == (shown, start, end)
   expect finding.encodings.is_empty()
   expect search_log(markers, each("%224351%22", "%22****4351%22")).is_empty()
+}
+
+test "a piece is judged the same after anything that looks like the start of an escape" (
+  stack: Stack,
+  seed: u64,
+) {
+  var rng = random.new(seed), markers = Markers(seed.le_bytes())
+  policy = Policy { allow_first: rng.below(7), allow_last: rng.below(7) }
+  value = match rng.below(3) {
+    0 => markers.card_number("marker", policy)
+    1 => markers.password("marker", policy)
+    else => markers.token("marker", policy, size: 16, alphabet: "01234567abcdnrtu")
+  }
+
+  size = 5 + rng.below(8)
+  from = rng.below(17 - size)
+  dot = ["", "", "."][rng.below(3)]
+  piece = value[from..from + 4] + dot + value[from + 4..from + size]
+  expected = search_log(markers, piece, 0).map(it => it.visible)
+
+  // In hex, the escape's digits are in the layer outside the piece's.
+  is_hex = rng.chance(0.3)
+  text = if is_hex { codec.hex(piece) } else { copy piece }
+  outside = stack.first_items(2)
+  for stray in `% %2 %25 \ \x \x2 \0 \01 \u \u00 \U000000`.words() {
+    // Its last character would be one more of the piece, or else a mask that fits.
+    if value[..from].ends_with(stray.last_bytes(1)) or (from == 1 and stray == `\x`) { continue }
+
+    log = hide_evenly(";{stray}{text};", outside, edit rng)
+    depth = outside.size + if is_hex { 1 } else { 0 }
+    expect search_log(markers, log, depth).map(it => it.visible) == expected
+  }
 }
 
 test "a policy can ask for pieces as short as one character, bare or masked" {
