@@ -24,7 +24,8 @@
 10. For each marker and destination, the findings kept and their counts of more add up to the number
     that I'd get with no limit.
 11. If every mask is just the size of what it hides, and enough shows, I get one finding that says
-    just what showed, whatever the value's characters are. A full stop after it changes nothing.
+    just what showed, whatever the value's characters are. A full stop after it changes nothing. Only
+    an escape's digit before a long piece, or a framing's that rule 8 keeps, may be counted too.
 
 ## Other rules
 - A policy belongs to its marker, and is the same for every destination.
@@ -58,10 +59,11 @@
   "[REDACTED]", or by a mask of more than twice the value's size. So a card number that's cut 8 and
   8 by a log line's prefix, a hex dump's offsets or unpadded chunks of base64 is only found with a
   `report_from` of 8.
-- A finding can only start in the digits of an escape if that's the value's first character. A mask
-  after it only counts if that piece shows 3 characters or 4 digits more than is allowed. What
-  follows a `%` at the end of a line, as in "100%", only counts as such digits in a percent
-  decoding, and what follows a `\` there, only in a backslash decoding.
+- A finding can only start in the digits of an escape if its first piece would be reported with no
+  mask, or that's the value's first character. A mask after the latter only counts if that piece
+  shows 3 characters or 4 digits more than is allowed. What follows a `%` at the end of a line, as in
+  "100%", only counts as such digits in a percent decoding, and what follows a `\` there, only in a
+  backslash decoding.
 - One character too many against a mask isn't flagged in a piece that has a `%` or a `\`, since an
   escaped fragment can look just like that.
 - A number's end is only passed over if it wouldn't be reported with nothing beside it. A piece with

@@ -43,7 +43,7 @@ pub fn Numbers.bounds(
 
   marker = markers[index]
   is_parted = List.filled_by(runs.size - 1, at => not are_joined(layer, runs[at], runs[at + 1]))
-  head_size = (is_parted.find(true) else is_parted.size) + 1
+  head_size = first_piece_size(layer, runs)
   tail_start = (is_parted.find_last(true) else -1) + 1
 
   var least = 1, most = runs.size
@@ -67,6 +67,16 @@ pub fn Numbers.bounds(
   }
 
   (least, most)
+}
+
+// How many of the runs make up the first piece.
+pub fn first_piece_size(layer: Layer, runs: [Run]) -> Int {
+  proved require runs.size >= 1
+  claim 1 <= result <= runs.size
+
+  var size = 1
+  while size < runs.size and are_joined(layer, runs[size - 1], runs[size]) { size += 1 }
+  size
 }
 
 fn are_joined(layer: Layer, run: Run, next: Run) -> Bool {

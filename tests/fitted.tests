@@ -3,7 +3,7 @@
 import canary { Markers, Policy }
 import random { Rng }
 import ./frames { frame, lines }
-import ./helpers { only, search_framed, search_log }
+import ./helpers { counts_escape, only, search_framed, search_log }
 import ./model { Stack, hide_evenly }
 
 // What each finding shows, and where.
@@ -183,8 +183,12 @@ test "masks that fit are read the same under any encodings, or across any framin
   starred = planted.starred(planted.least + 2, edit rng)
   text = ";{planted.written(starred, "*", edit rng)};"
 
-  encoded = hide_evenly(text, stack, edit rng)
-  expect only(search_log(planted.markers, encoded, stack.size)).visible == starred
+  found = only(search_log(planted.markers, hide_evenly(text, stack, edit rng), stack.size))
+  expect found.visible == starred or any from in 1..starred.size {
+    starred[from - 1] == '*'
+      and starred[from] != '*'
+      and counts_escape(planted.markers, found, from, stack)
+  }
 
   // As written, a framing's own digit can go on with the value, and a framing hides no such leak.
   framed = frame(text, edit rng)

@@ -1,4 +1,4 @@
-import canary { Finding, Framing, Markers, Output }
+import canary { Encoding, Finding, Framing, Markers, Output }
 
 // Searches a log that was written all at once.
 pub fn search_log(
@@ -22,6 +22,17 @@ pub fn search_framed(
   output.write("log", log)
   for framings in declarations { output.declare("log", framings) }
   markers.search(output, depth)
+}
+
+// Whether a finding may have counted a real escape's digits, before a piece that was written from
+// the value's character `from` on. It may only do that if the longer piece is reported with no
+// mask.
+pub fn counts_escape(markers: Markers, finding: Finding, from: Int, stack: [Encoding]) -> Bool {
+  first = finding.pieces[0]
+  (piece, _) = finding.visible[first.from..].cut('*')
+  stack.any(it => it is :percent | :backslash)
+    and first.from < from < first.to
+    and not search_log(markers, piece, 0).is_empty()
 }
 
 pub fn only(findings: [Finding]) -> Finding {

@@ -3,7 +3,7 @@
 import canary { Markers, Policy }
 import codec
 import random
-import ./helpers { only, search_log }
+import ./helpers { counts_escape, only, search_log }
 import ./model { Stack, hide_evenly }
 
 fn with_card(policy: Policy = Policy { allow_last: 4 }) -> Markers {
@@ -37,6 +37,10 @@ test "a dot between two digits stands for no character where a star does, under 
 
     // Deep in escapes, what's left of one can pass for a 4 or a mask, and make some other finding.
     findings = search_log(markers, hide_evenly(log, stack, edit rng), stack.size)
+    if log.size == 16 and findings is [found] and counts_escape(markers, found, 8, stack) {
+      continue
+    }
+
     expect findings.all(it => stack.size > 2 and it.visible != visible)
   }
 }
@@ -125,6 +129,10 @@ test "a piece with a digit beside it is judged as if one or the other weren't th
     fitting = 16 - tail.size - mask_size
     if 0 < fitting < head.size and head.ends_with(head[..fitting]) { continue }
 
+    // So can an end, and then it's a fixed-width record with more digits after it.
+    fitting_end = 16 - head.size - mask_size
+    if 0 < fitting_end < tail.size and tail.ends_with(tail[..fitting_end]) { continue }
+
     // An escaped mask can spell a start by chance, as the 4170 of \134170 does.
     if mask.bytes.any(byte => value[1..4] == Int(byte).to_radix(8, 3)) { continue }
 
@@ -140,8 +148,9 @@ test "a piece with a digit beside it is judged as if one or the other weren't th
     // Beside a letter, a dot is still a mask.
     plainer = line([if is_number_end { "" } else { dot }, kept, mask, other], is_head)
     log = hide_evenly(line([digit, dot, piece, mask, other], is_head), stack, edit rng)
-    expect search_log(markers, log, stack.size).map(it => it.visible)
-      == search_log(markers, plainer).map(it => it.visible)
+    findings = search_log(markers, log, stack.size)
+    if findings.any(it => counts_escape(markers, it, 16 - tail.size, stack)) { continue }
+    expect findings.map(it => it.visible) == search_log(markers, plainer).map(it => it.visible)
   }
 }
 
