@@ -1,7 +1,10 @@
 // As written, a chunk's size is on a line of its own, and can read as a wrapped part of a value.
 
 import canary { Finding, Framing, Markers, Policy, Span }
-import ./helpers { only, search_framed }
+import codec
+import random { Rng }
+import ./frames { events }
+import ./helpers { only, search_framed, search_log }
 
 fn search(seed: Str, log: Str, declarations: [List<Framing>] = [[:chunks]]) -> List<Finding> {
   var markers = Markers(seed)
@@ -27,4 +30,61 @@ test "one digit too many is still found across chunks" {
 test "a leak in a header is still found, though it runs into the first chunk's size" {
   finding = only(search("seed", "X-Card: 410894752\r\n\r\n4\r\nokay\r\n0\r\n\r\n"))
   expect finding.start == 8 and finding.visible.starts_with("410894752")
+}
+
+fn chunk(payload: Str) -> Text { "{payload.size.hex(1)}\r\n{payload}\r\n" }
+
+// Two chunks, such that the second one's size is the digits of the text from `start` up to `end`.
+fn cut_around(text: Str, start: Int, end: Int) -> Text? {
+  size = try text[start..end].parse_digits(16)
+  if size < text.size - end { return none }
+  chunk(text[..start]) + "{text[start..end]}\r\n{text[end..].pad_end(size, ';')}\r\n"
+}
+
+// A log that has the chunks, and declarations that take them in.
+fn declared(chunks: Str, edit rng: Rng) -> (Text, List<List<Framing>>) {
+  outer: Framing = :records("<", ">")
+  match rng.below(4) {
+    0 => (chunks, [[:chunks]])
+    1 => (chunks, [[events], [:chunks, events]])
+    2 => ("<{chunks}>", [[outer], [outer, :chunks]])
+    else => (chunk(chunks), [[:chunks], [:chunks, :chunks]])
+  }
+}
+
+// Any of the digits that show, in plain text or in hex, may be a size and not data.
+test "a masked card is a leak in declared chunks just if it is without their sizes" (seed: u64) {
+  var rng = random.new(seed), markers = Markers(seed.le_bytes())
+  (first, last) = (rng.below(7), rng.below(7))
+  card = markers.card_number("card", Policy { allow_first: first, allow_last: last })
+  masked = card[..first + rng.below(3)] + "****" + card.last_bytes(last + rng.below(3))
+  text = `"t":"` + if rng.chance(0.3) { codec.hex(masked) } else { masked }
+
+  for start in 5..text.size {
+    end = min(start + 1 + rng.below(2), text.size)
+    (log, declarations) = declared(cut_around(text, start, end) else continue, edit rng)
+    expect search_framed(markers, log, declarations, 1).is_empty()
+      == search_log(markers, text[..start] + text[end..], 1).is_empty()
+  }
+}
+
+// No framed search sees all of this piece, since its start is in no chunk.
+test "a piece that runs from a header into chunks is kept just if it's a leak without the size" (
+  seed: u64,
+) {
+  var rng = random.new(seed), markers = Markers(seed.le_bytes())
+  card = markers.card_number("card", Policy { allow_last: 4 })
+  piece = card[..9 + rng.below(8)]
+
+  for at in 1..piece.size {
+    size = piece[at..at + 1].to_int() else panic("a card has only digits")
+    if size < piece.size - at - 1 { continue }
+
+    rest = piece[at + 1..]
+    (log, declarations) =
+      declared("X: {piece[..at]}\r\n\r\n" + chunk(rest.pad_end(size, ';')), edit rng)
+    is_leak = piece == card or not search_log(markers, piece[..at] + rest).is_empty()
+    expect search_framed(markers, log, declarations).map(it => it.shown)
+      == if is_leak { [piece.size] } else { [] }
+  }
 }
