@@ -19,13 +19,17 @@
 7. If my whole secret is in a framing's joined payloads, under encodings up to my depth, I'm told so,
    wherever the frames and writes were cut.
 8. A framing never hides a leak: whatever is found without it is still reported, alone or within a
-   finding that shows at least as much. A leak that a limit counts in `more` is reported.
+   finding that shows at least as much. A leak that a limit counts in `more` is reported. The one
+   exception is a part that's only a leak by counting the size of a chunk that I declared.
 9. A limit never changes whether my check passes.
 10. For each marker and destination, the findings kept and their counts of more add up to the number
     that I'd get with no limit.
 11. If every mask is just the size of what it hides, and enough shows, I get one finding that says
     just what showed, whatever the value's characters are. A full stop after it changes nothing. Only
     an escape's digit before a long piece, or a framing's that rule 8 keeps, may be counted too.
+12. Where I've declared chunks, counting the digits of their sizes never makes an allowed fragment a
+    leak.
+13. Declaring chunks never loses a leak that's there without their sizes, or any whole value.
 
 ## Other rules
 - A policy belongs to its marker, and is the same for every destination.
@@ -106,6 +110,10 @@
   payload's backslashes.
 - A chunk begins at a line's start, outside any other chunk. Whatever isn't a whole chunk of the
   right size is passed over. For chunks and rows, only a line feed ends a line.
+- A size is that of a whole chunk, or the 0 of a last chunk just after one, in any of a destination's
+  declarations. A part that takes in a size, or is encoded, is left out of all that destination's
+  readings, unless it overlaps a leak that's found with the sizes gone. Then it's reported as it's
+  written, so its count can include a size's digit.
 - A dump's row is an offset of 4 to 16 hex digits, perhaps with `0x` before and `:` or `|` after, and
   then as many groups of 2 or 4 hex digits as fit in 16 bytes, each after one or two spaces. No ASCII
   letter or digit touches an offset or a group, and offsets aren't checked. A line's row is the one

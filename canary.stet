@@ -12,6 +12,7 @@ import ./core/marker { Marker }
 import ./core/output
 import ./core/reading
 import ./core/search
+import ./core/sizes
 import ./core/span
 import ./core/values { Shape }
 
@@ -250,11 +251,12 @@ fn Markers.find_all(self, written: Output, depth: Size) -> List<Finding> {
   findings
 }
 
-// What would be found if no framing were read, not even a dump.
+// What would be found if no framing were read, not even a dump, less what needs a chunk's size.
 fn Markers.find_unframed(self, written: Output, depth: Size) -> List<Finding> {
   var findings = List<Finding>()
   for destination, stream in output.streams_of(written) {
-    readings = reading.find_leaks(@planted, stream.bytes, [], depth)
+    is_size = sizes.digits_in(stream.bytes, output.stacks_of(written, destination))
+    readings = reading.read_as_written(@planted, stream.bytes, is_size, depth)
     findings.append(finding.describe(readings, @planted, destination, stream))
   }
 

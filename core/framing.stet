@@ -88,6 +88,31 @@ fn chunk_payloads(bytes: [u8]) -> List<Span> {
   spans
 }
 
+// The offsets of the digits of each chunk's size.
+pub fn size_digits(bytes: [u8]) -> List<Size> {
+  var offsets = List<Size>()
+  for payload in chunk_payloads(bytes) {
+    add_digits(edit offsets, bytes, (bytes[..payload.start - 1].find_last('\n') else -1) + 1)
+
+    // The last chunk is passed over if it has trailers, but its 0 is still a size.
+    next = payload.end + 2
+    rest = bytes[next..]
+    if chunk_size(rest.first_items(rest.find_or_end('\n') + 1)) == 0 {
+      add_digits(edit offsets, bytes, next)
+    }
+  }
+
+  offsets
+}
+
+fn add_digits(edit offsets: List<Size>, bytes: [u8], line_start: Size) {
+  var at = line_start
+  while bytes[at] is not ';' | '\r' {
+    offsets.push(at)
+    at += 1
+  }
+}
+
 // Reads the line that a chunk begins with.
 fn chunk_size(line: [u8]) -> Int? {
   (digits, _) = (try line.strip_suffix("\r\n")).cut(';')

@@ -1,9 +1,9 @@
 // As written, a chunk's size is on a line of its own, and can read as a wrapped part of a value.
 
-import canary { Finding, Framing, Markers, Policy, Span }
+import canary { Finding, Framing, Markers, Output, Policy, Span }
 import codec
 import random { Rng }
-import ./frames { events }
+import ./frames { events, lines }
 import ./helpers { only, search_framed, search_log }
 
 fn search(seed: Str, log: Str, declarations: [List<Framing>] = [[:chunks]]) -> List<Finding> {
@@ -32,6 +32,33 @@ test "a leak in a header is still found, though it runs into the first chunk's s
   expect finding.start == 8 and finding.visible.starts_with("410894752")
 }
 
+test "the last chunk's 0 is a size, with or without trailers" {
+  log = "8\r\n78268588\r\n0\r\n" + each("\r\n", "Expires: never\r\n\r\n", "")
+  expect only(search("seed 238", log, [])).shown == 9
+  expect search("seed 238", log).is_empty()
+}
+
+test "a size isn't counted in a mask either" {
+  log = chunk(codec.hex("4108**")) + chunk(";".repeat(0x2a))
+  expect only(search("seed", log, [])).shown == 4
+  expect search("seed", log).is_empty()
+}
+
+test "a line of digits that begins no chunk is no size" {
+  expect only(search("seed", "2\r\nok\r\n" + each("410894752\r\n", "41089475\r\n2\r\n"))).shown == 9
+}
+
+test "a part that needs a size doesn't let a limit keep less than the real leak" {
+  var markers = Markers("seed"), output = Output()
+  card = markers.card_number("card")
+  output.declare("log", [:chunks])
+  output.declare("log", [lines])
+  output.write("log", "INFO {card[..5]}\nINFO {card[5..9]};\n")
+  output.write("log", "INFO {card[..5]}\nINFO {card[5..9]};\n")
+  output.write("log", chunk(card[..6]) + chunk(card[7..14]) + "WARN {card[..12]};")
+  expect markers.search(output, limit: 2).map(it => (it.shown, it.more)) == [(9, 0), (12, 1)]
+}
+
 fn chunk(payload: Str) -> Text { "{payload.size.hex(1)}\r\n{payload}\r\n" }
 
 // Two chunks, such that the second one's size is the digits of the text from `start` up to `end`.
@@ -52,6 +79,8 @@ fn declared(chunks: Str, edit rng: Rng) -> (Text, List<List<Framing>>) {
   }
 }
 
+fn has_leak(markers: Markers, log: Str) -> Bool { not search_log(markers, log, 1).is_empty() }
+
 // Any of the digits that show, in plain text or in hex, may be a size and not data.
 test "a masked card is a leak in declared chunks just if it is without their sizes" (seed: u64) {
   var rng = random.new(seed), markers = Markers(seed.le_bytes())
@@ -63,8 +92,12 @@ test "a masked card is a leak in declared chunks just if it is without their siz
   for start in 5..text.size {
     end = min(start + 1 + rng.below(2), text.size)
     (log, declarations) = declared(cut_around(text, start, end) else continue, edit rng)
-    expect search_framed(markers, log, declarations, 1).is_empty()
-      == search_log(markers, text[..start] + text[end..], 1).is_empty()
+
+    // A line break ends a number, so what's found as written can be a leak though the payloads
+    // aren't.
+    is_leak = has_leak(markers, text[..start] + text[end..])
+      or (has_leak(markers, log) and has_leak(markers, "{text[..start]}\r\n{text[end..]}"))
+    expect search_framed(markers, log, declarations, 1).is_empty() != is_leak
   }
 }
 
