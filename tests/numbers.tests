@@ -213,3 +213,9 @@ test "a mask beside an allowed fragment isn't taken to hide that too" {
   expect search_log(with_card(Policy { allow_first: 4 }), "4108************ 43519").is_empty()
   expect search_log(with_card(Policy { allow_last: 2 }), "14108 ************51").is_empty()
 }
+
+test "nor is it if the number goes on as the value's middle does" {
+  var markers = Markers(u64(14039722935812941825).le_bytes())
+  expect markers.card_number("marker", Policy { allow_first: 4 }) == "4227800691460069"
+  expect search_log(markers, "4227XXXXXXXXXXXX 00691").is_empty()
+}
