@@ -250,7 +250,7 @@ fn ending_of(start: Start, run: Run, after: Mask?, marker: Marker) -> Frame {
 fn resume(layer: Layer, crossed: Mask, marker: Marker, hidden_from: Int) -> Run? {
   claim if result is some(run) { hidden_from <= run.from and run.is_plain_in(layer, marker) }
 
-  var best: Run? = none, best_rank = (0, false, false)
+  var best: Run? = none, best_rank = (false, 0, false, false)
   for from in hidden_from..marker.value.size {
     if not marker.starts_piece(from) or marker.value[from] != layer.byte(crossed.next) { continue }
 
@@ -261,7 +261,13 @@ fn resume(layer: Layer, crossed: Mask, marker: Marker, hidden_from: Int) -> Run?
     is_convincing =
       (hidden == 0 or crossed.can_hide(hidden)) and (is_last or run.size() >= marker.telling_size)
 
-    rank = (run.size(), is_last, is_in_place)
+    // Read from the mask, this would pass for a fixed-width record, so `Numbers` has to see it.
+    is_like_record = is_last
+      and crossed.fits(from)
+      and run.size() >= marker.telling_size
+      and neighbors.has_digit_after(layer, run.last)
+
+    rank = (is_like_record, run.size(), is_last, is_in_place)
     if (is_in_place or is_convincing) and rank > best_rank { (best, best_rank) = (run, rank) }
   }
 

@@ -47,7 +47,9 @@ pub spec fn needs_size(
 ) -> Bool {
   markers.get(part.marker) is some(planted)
     and part.runs.sum(run => run.to - run.from) < planted.value.size
-    and (any at in 0..is_size.size { is_size[at] and (takes_in(part, at) or part.encodings.size > 0) })
+    and (any at in 0..is_size.size {
+      is_size[at] and (takes_in(part, at) or part.encodings.size > 0)
+    })
     and every other in without_sizes {
       other.marker != part.marker
         or every at: Int { not (takes_in(part, at) and takes_in(other, at)) }
