@@ -1,0 +1,47 @@
+#!/bin/sh
+# Runs README.md's example in a project of its own, and checks what it prints when something leaks.
+set -eu
+
+package=$(pwd)
+folder=$(mktemp -d)
+trap 'rm -rf "$folder"' EXIT
+cd "$folder"
+stet new shop package empty > /dev/null
+cd shop
+stet add "$package" team/canary > /dev/null
+
+# Tests the example, with one more write before its first, and some arguments added to its check.
+run_example() {
+  WRITE=$1 ARGUMENTS=$2 awk '
+    /^```/ { if (is_inside) exit; is_inside = 1; next }
+    !is_inside { next }
+    /output\.write/ && !has_written { print "  output.write(\"log\", " ENVIRON["WRITE"] ")"; has_written = 1 }
+    /This passes/ { sub(/output\)/, "output" ENVIRON["ARGUMENTS"] ")") }
+    { sub(/Markers\(".*"\)/, "Markers(\"seed\")"); print }
+  ' "$package/README.md" > shop.tests
+  shift 2
+  stet test "$@" > printed.txt 2>&1
+}
+
+give_up() {
+  echo "$1" >&2
+  head -n 40 printed.txt >&2
+  exit 1
+}
+
+# Runs the example, which has to fail, and print the failure's text that's in expected.txt.
+expect_text() {
+  if run_example "$@"; then give_up "the test passed, though $1 was written"; fi
+  sed 's/^ *//' printed.txt | grep -E '^(found|card|password) ' | cmp -s - expected.txt \
+    || give_up "the whole text wasn't printed for $1"
+}
+
+run_example '""' '' || give_up "the example fails as it is"
+
+cat > expected.txt <<'TEXT'
+found 6 leaks:
+card reached log, line 1, bytes 0..16, as plain text: all 16 characters (4108947524824351)
+card reached log, line 2, bytes 17..33, as plain text: all 16 characters (4108947524824351), and 3 more
+password reached log, line 6, bytes 85..101, as plain text: all 16 characters (P$LqeJ0M0e0f5moa)
+TEXT
+expect_text '"{card}\n".repeat(5) + "{password}\n"' ', limit: 2'
