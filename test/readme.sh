@@ -45,3 +45,19 @@ card reached log, line 2, bytes 17..33, as plain text: all 16 characters (410894
 password reached log, line 6, bytes 85..101, as plain text: all 16 characters (P$LqeJ0M0e0f5moa)
 TEXT
 expect_text '"{card}\n".repeat(5) + "{password}\n"' ', limit: 2'
+
+# However many findings there are, the last one shows. `stet test` needs -v for more than 25.
+for count in 2 10 25 26 900; do
+  awk -v count="$count" 'BEGIN {
+    print "found " count " leaks:"
+    for (line = 1; line <= count; line++) {
+      name = line < count ? "card" : "password"
+      value = line < count ? "4108947524824351" : "P$LqeJ0M0e0f5moa"
+      printf "%s reached log, line %d, bytes %d..%d, ", name, line, line * 17 - 17, line * 17 - 1
+      print "as plain text: all 16 characters (" value ")"
+    }
+  }' > expected.txt
+
+  write='"{card}\n".repeat('$((count - 1))') + "{password}\n"'
+  if [ "$count" -le 25 ]; then expect_text "$write" ''; else expect_text "$write" '' -v; fi
+done
