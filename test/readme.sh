@@ -24,7 +24,7 @@ run_example() {
 }
 
 give_up() {
-  echo "$1" >&2
+  printf '%s\n' "$1" >&2
   head -n 40 printed.txt >&2
   exit 1
 }
@@ -46,8 +46,8 @@ password reached log, line 6, bytes 85..101, as plain text: all 16 characters (P
 TEXT
 expect_text '"{card}\n".repeat(5) + "{password}\n"' ', limit: 2'
 
-# However many findings there are, the last one shows. `stet test` needs -v for more than 25.
-for count in 2 10 25 26 900; do
+# However many findings there are, the last one shows. `stet test` needs -v past 30 lines in all.
+for count in 2 10 20 26 900; do
   awk -v count="$count" 'BEGIN {
     print "found " count " leaks:"
     for (line = 1; line <= count; line++) {
@@ -59,5 +59,5 @@ for count in 2 10 25 26 900; do
   }' > expected.txt
 
   write='"{card}\n".repeat('$((count - 1))') + "{password}\n"'
-  if [ "$count" -le 25 ]; then expect_text "$write" ''; else expect_text "$write" '' -v; fi
+  if [ "$count" -le 20 ]; then expect_text "$write" ''; else expect_text "$write" '' -v; fi
 done
