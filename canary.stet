@@ -11,6 +11,7 @@ import ./core/limits { Group }
 import ./core/marker { Marker }
 import ./core/output
 import ./core/reading
+import ./core/scan { Scanner }
 import ./core/search
 import ./core/sizes
 import ./core/span
@@ -154,7 +155,7 @@ pub fn Markers.search(
 
   // A framing never hides what's found without it. Only a limit that's exceeded leaves it out.
   claim every destination, stream in output.streams_of(written) {
-    every plain in search.find_leaks(@planted, stream.bytes, depth) {
+    every plain in search.find_leaks(Scanner(@planted), stream.bytes, depth) {
       finding.take_in(result, plain, @planted, destination)
         or (limit is some(most)
           and @planted.get(plain.marker) is some(planted)
@@ -229,17 +230,18 @@ fn Markers.find_all(self, written: Output, depth: Size) -> List<Finding> {
   }
 
   claim every destination, stream in output.streams_of(written) {
-    every plain in search.find_leaks(@planted, stream.bytes, depth) {
+    every plain in search.find_leaks(Scanner(@planted), stream.bytes, depth) {
       finding.take_in(result, plain, @planted, destination)
     }
   }
 
   claim every found in result { @is_true(found, written, depth) and found.more == 0 }
 
+  scanner = Scanner(@planted)
   var findings = List<Finding>()
   for destination, stream in output.streams_of(written) {
     stacks = output.stacks_of(written, destination)
-    readings = reading.find_leaks(@planted, stream.bytes, stacks, depth)
+    readings = reading.find_leaks(scanner, stream.bytes, stacks, depth)
     described = finding.describe(readings, @planted, destination, stream)
     prove every index, found in described { @is_true(found, written, depth) } by {
       finding.report_is_true(found, readings[index], stream, @planted, depth)
@@ -253,10 +255,11 @@ fn Markers.find_all(self, written: Output, depth: Size) -> List<Finding> {
 
 // What would be found if no framing were read, not even a dump, less what needs a chunk's size.
 fn Markers.find_unframed(self, written: Output, depth: Size) -> List<Finding> {
+  scanner = Scanner(@planted)
   var findings = List<Finding>()
   for destination, stream in output.streams_of(written) {
     is_size = sizes.digits_in(stream.bytes, output.stacks_of(written, destination))
-    readings = reading.read_as_written(@planted, stream.bytes, is_size, depth)
+    readings = reading.read_as_written(scanner, stream.bytes, is_size, depth)
     findings.append(finding.describe(readings, @planted, destination, stream))
   }
 

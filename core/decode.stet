@@ -20,10 +20,10 @@ pub data Sieve {
 }
 
 pub fn Sieve.new(markers: [Marker]) -> Sieve {
-  require not markers.is_empty()
   claim every marker in markers { result.lets_through(marker) }
 
-  var sieve = Sieve { is_useful: [false; 256], least_size: markers[0].least_leak_size() }
+  least_size = markers.first()?.least_leak_size() else 0
+  var sieve = Sieve { is_useful: [false; 256], least_size }
   for byte in 0..256 {
     sieve.is_useful[byte] = chars.syntax.has(u8(byte)) or chars.mask_chars.has(u8(byte))
   }

@@ -14,8 +14,9 @@ fn Scanner.fit(self, layer: Layer, edit seen: Numbers, first: Int, start: Start)
 
   marker = @markers[start.marker]
   (runs, closing) = try read_in_place(layer, first, marker, start.from)
+  end = try mask.end_of_value(layer, runs[runs.size - 1].last, closing)
   has_start = not layer.nodes[first].is_inside_escape() or outruns_escape(runs[0], marker)
-  if not judge.is_leak(runs, if has_start { :closed } else { :open }, marker, @markers) {
+  if not judge.is_leak(runs, if has_start { :closed } else { :open }, marker, @allowed) {
     return none
   }
 
@@ -24,10 +25,10 @@ fn Scanner.fit(self, layer: Layer, edit seen: Numbers, first: Int, start: Start)
   if before.mask_size < start.from or before.is_past_point { return none }
   if runs is [run] and seen.is_in_number(layer, run, start.marker) { return none }
 
-  end = try mask.end_of_value(layer, runs[runs.size - 1].last, closing)
+  frame = frame_of(runs, closing, end)
   Fit {
     found: Sighting { marker: start.marker, runs, is_in_place: true },
-    is_leak: judge.is_leak(runs, frame_of(runs, closing, end), marker, @markers),
+    is_leak: frame is :closed or judge.is_leak(runs, frame, marker, @allowed),
     is_set_off_before: before.mask_since_blank == start.from,
     is_set_off_after: end is :blank,
   }

@@ -1,5 +1,6 @@
 // Decides whether what shows of a marker is a leak, or is allowed, or could well be chance.
 
+import ./allowed { Allowed }
 import ./marker { Marker }
 import ./sighting { Run }
 
@@ -10,11 +11,11 @@ pub type Frame =
   | adrift      // They do, but nothing says which part of the value it is, as in "*** 1024 ***".
   | open
 
-pub fn is_leak(runs: [Run], frame: Frame, marker: Marker, all_markers: [Marker]) -> Bool {
+pub fn is_leak(runs: [Run], frame: Frame, marker: Marker, fragments: Allowed) -> Bool {
   proved require every run in runs { 0 <= run.from < run.to <= marker.value.size }
 
   // What's allowed is never a leak, and the whole value always is.
-  claim if result { sighting.give_away(runs, marker, all_markers) }
+  claim if result { sighting.give_away(runs, marker, fragments.markers) }
   claim if runs is [run] and run.from == 0 and run.to == marker.value.size { result }
 
   if not runs.any(run => shows_secret(run, marker)) { return false }
@@ -22,19 +23,19 @@ pub fn is_leak(runs: [Run], frame: Frame, marker: Marker, all_markers: [Marker])
 
   // An allowed fragment is expected in a log, so it only vouches for text that masks pin to it.
   evidence = runs.sum(run => {
-    counts = frame is :closed or secret_size(run, marker, all_markers) > 0
+    counts = frame is :closed or secret_size(run, marker, fragments) > 0
     if counts { random_size(run, marker) } else { 0 }
   })
 
   if evidence < least_size(frame, marker) { return false }
-  if runs.all(run => reads_as_allowed(run, marker, all_markers)) { return false }
+  if runs.all(run => reads_as_allowed(run, marker, fragments)) { return false }
 
   // Unrelated text beside an allowed fragment can match a character or two more.
-  if runs.sum(run => secret_size(run, marker, all_markers)) >= marker.telling_size { return true }
+  if runs.sum(run => secret_size(run, marker, fragments)) >= marker.telling_size { return true }
 
   // But it can't get between a fragment and its mask, so there one character too many is a leak.
   overlong = runs.filter(run => {
-    secret_size(run, marker, all_markers) > 0 and not may_hold_escape(run, marker)
+    secret_size(run, marker, fragments) > 0 and not may_hold_escape(run, marker)
   })
 
   frame is not :open and overlong.sum(run => run.size()) >= marker.telling_size
@@ -56,9 +57,9 @@ fn random_size(run: Run, marker: Marker) -> Int {
 
 // A short run is in some allowed fragment by chance, so it's only excused along with all the
 // others.
-fn secret_size(run: Run, marker: Marker, all_markers: [Marker]) -> Int {
+fn secret_size(run: Run, marker: Marker, fragments: Allowed) -> Int {
   if not shows_secret(run, marker) { return 0 }
-  if run.size() >= marker.telling_size and reads_as_allowed(run, marker, all_markers) { return 0 }
+  if run.size() >= marker.telling_size and reads_as_allowed(run, marker, fragments) { return 0 }
 
   // A run into both allowed fragments may be one of them, but then it has to match the other too.
   before = max(marker.secret_start - run.from, 0)
@@ -76,6 +77,6 @@ pub fn shows_secret(run: Run, marker: Marker) -> Bool {
 }
 
 // What one marker may show can, by chance, also be a secret part of another, or of the same one.
-fn reads_as_allowed(run: Run, marker: Marker, all_markers: [Marker]) -> Bool {
-  all_markers.any(other => other.allows(marker.value.bytes[run.from..run.to]))
+fn reads_as_allowed(run: Run, marker: Marker, fragments: Allowed) -> Bool {
+  fragments.has(marker.value.bytes[run.from..run.to])
 }

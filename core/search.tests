@@ -1,6 +1,8 @@
+import codec
 import random
 import ./marker { Policy }
 import ./values
+import ../tests/frames { jumble }
 import ../tests/model { Stack, hide }
 
 fn card_marker() -> Marker {
@@ -28,9 +30,9 @@ test "cutting the output wherever a block may end changes nothing" (stack: Stack
     log.push('|')
   }
 
-  in_one_block = find_leaks(markers, log, stack.size, least_block_size: log.size)
+  in_one_block = find_leaks(Scanner(markers), log, stack.size, least_block_size: log.size)
   expect in_one_block.any(found => found.shown() == value.size)
-  in_blocks = find_leaks(markers, log, stack.size, least_block_size: 0)
+  in_blocks = find_leaks(Scanner(markers), log, stack.size, least_block_size: 0)
   expect in_blocks.map(as_reported) == in_one_block.map(as_reported)
 }
 
@@ -39,6 +41,34 @@ test "a block doesn't end at anything that can part a value's characters" {
   gap = each("\n", "\r\n\t", " ", "-", "+", "\\\n", "%0A", `\n`, `\u{a}`, ".")
   for before in default_block_size - 16..=default_block_size {
     log = ";".repeat(before) + card.value[..8] + gap + card.value[8..] + ";"
-    expect find_leaks([card], log, 1).map(found => found.shown()) == [16]
+    expect find_leaks(Scanner([card]), log, 1).map(found => found.shown()) == [16]
   }
+}
+
+test "looking starts up by their keys finds just what trying them all does" (seed: u64) {
+  var rng = random.new(seed)
+  shape = values.token("x-a.b--", "0123456789", 10)
+  policy = Policy { allow_last: rng.below(5), report_from: [1, 2, 3, 5, 9][rng.below(5)] }
+  markers = [card_marker(), Marker.new("key", shape.draw(edit rng), shape, policy)]
+
+  // Some of each value, with characters masked or escaped, and gaps put between them.
+  var log = ""
+  for _ in 0..10 {
+    value = markers[rng.below(2)].value
+    for at in max(rng.below(20) - 10, 0)..value.size - max(rng.below(10) - 5, 0) {
+      char = value[at..at + 1]
+      log.add(
+        if rng.chance(0.7) {
+          Text(char)
+        } else {
+          jumble("*~*~*~.~•~%{codec.hex(char)}", 1, edit rng)
+        }
+      )
+      if rng.chance(0.1) { log.add(jumble(" ~-~\n~\r\n ~.~***", 1, edit rng)) }
+    }
+
+    log.add(jumble(";~ ~\n~%~****", 1, edit rng))
+  }
+
+  expect find_leaks(Scanner(markers, most_tried: 0), log, 1) == find_leaks(Scanner(markers), log, 1)
 }

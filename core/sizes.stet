@@ -4,6 +4,7 @@ import ./forms
 import ./framing { Framing }
 import ./joined
 import ./marker { Marker }
+import ./scan { Scanner }
 import ./search
 import ./sighting { Sighting }
 
@@ -61,21 +62,21 @@ pub spec fn takes_in(found: Sighting, at: Int) -> Bool {
 }
 
 // Searches a text, some of whose bytes are those of sizes.
-pub fn find_leaks(markers: [Marker], text: [u8], is_size: [Bool], depth: Size) -> List<Sighting> {
-  claim every found in result { found.shows_secret(markers) }
-  claim every found in result { found.is_in_output(text, markers, depth) }
-  claim every index, marker in markers {
+pub fn find_leaks(scanner: Scanner, text: [u8], is_size: [Bool], depth: Size) -> List<Sighting> {
+  claim every found in result { found.shows_secret(scanner.markers) }
+  claim every found in result { found.is_in_output(text, scanner.markers, depth) }
+  claim every index, marker in scanner.markers {
     if forms.has_whole(text, marker, depth) {
       sighting.show_at_least(result, index, marker.value.size)
     }
   }
 
-  var sightings = search.find_leaks(markers, text, depth)
+  var sightings = search.find_leaks(scanner, text, depth)
   if not is_size.has(true) { return sightings }
-  if not sightings.any(it => may_need_size(it, markers, is_size)) { return sightings }
+  if not sightings.any(it => may_need_size(it, scanner.markers, is_size)) { return sightings }
 
-  leaked = places_of(search.find_leaks(markers, blank_out(text, is_size), depth))
-  sightings.retain(it => not may_need_size(it, markers, is_size) or is_among(it, leaked))
+  leaked = places_of(search.find_leaks(scanner, blank_out(text, is_size), depth))
+  sightings.retain(it => not may_need_size(it, scanner.markers, is_size) or is_among(it, leaked))
   sightings
 }
 
