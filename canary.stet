@@ -153,10 +153,14 @@ pub fn Markers.search(
     }
   }
 
-  // A framing never hides what's found without it. Only a limit that's exceeded leaves it out.
+  // A framing never hides what's found without it, unless that's a part which needs the size of a
+  // declared chunk. Otherwise, only a limit that's exceeded leaves it out.
   claim every destination, stream in output.streams_of(written) {
+    is_size = sizes.digits_in(stream.bytes, output.stacks_of(written, destination))
+    without = search.find_leaks(Scanner(@planted), sizes.blank_out(stream.bytes, is_size), depth)
     every plain in search.find_leaks(Scanner(@planted), stream.bytes, depth) {
       finding.take_in(result, plain, @planted, destination)
+        or sizes.needs_size(plain, @planted, is_size, without)
         or (limit is some(most)
           and @planted.get(plain.marker) is some(planted)
           and Group { marker: planted.name, destination }.count_in(all) > most)
@@ -230,8 +234,11 @@ fn Markers.find_all(self, written: Output, depth: Size) -> List<Finding> {
   }
 
   claim every destination, stream in output.streams_of(written) {
+    is_size = sizes.digits_in(stream.bytes, output.stacks_of(written, destination))
+    without = search.find_leaks(Scanner(@planted), sizes.blank_out(stream.bytes, is_size), depth)
     every plain in search.find_leaks(Scanner(@planted), stream.bytes, depth) {
       finding.take_in(result, plain, @planted, destination)
+        or sizes.needs_size(plain, @planted, is_size, without)
     }
   }
 

@@ -11,6 +11,7 @@ data Fit { found: Sighting, is_leak: Bool, is_set_off_before: Bool, is_set_off_a
 // The fit that has its first piece at a node, if it shows enough to be told from chance.
 fn Scanner.fit(self, layer: Layer, edit seen: Numbers, first: Int, start: Start) -> Fit? {
   proved require 0 <= first < layer.nodes.size and start.is_at(layer.byte(first), @markers)
+  claim if result is some(it) { is_true(it.found, layer, @markers) }
 
   marker = @markers[start.marker]
   (runs, closing) = try read_in_place(layer, first, marker, start.from)
@@ -37,11 +38,17 @@ fn Scanner.fit(self, layer: Layer, edit seen: Numbers, first: Int, start: Start)
 // Reads from a piece to the value's end, and returns the pieces and any mask after the last.
 fn read_in_place(layer: Layer, first: Int, marker: Marker, from: Int) -> (List<Run>, Mask?)? {
   proved require 0 <= first < layer.nodes.size and marker.value.get(from) == layer.byte(first)
+  claim if result is some((runs, _)) {
+    sighting.are_in_order(runs) and every it in runs { it.is_plain_in(layer, marker) }
+  }
 
   var runs = List<Run>(), run = read_run(layer, first, marker, from)
   if run.size() == marker.value.size { return none }  // Nothing is masked.
 
   while run.to < marker.value.size {
+    invariant sighting.are_in_order(runs + [run])
+    invariant run.is_plain_in(layer, marker) and every it in runs { it.is_plain_in(layer, marker) }
+
     if neighbors.has_point_after(layer, run.last) { return none }
 
     rest = marker.value.bytes[run.to..]
@@ -68,7 +75,8 @@ fn frame_of(runs: [Run], closing: Mask?, end: mask.End) -> Frame {
 // Whether a sighting only differs by a wrong guess, or by a character or two of the next word.
 fn Fit.overrules(self, other: Sighting, marker: Marker) -> Bool {
   extra = other.shown() - @found.shown()
-  not other.is_in_place
+  other.runs.size > 1
+    and not other.is_in_place
     and (extra <= 0 or (@is_leak and extra < marker.telling_size))
     and (@found.first() <= other.first() or (@is_leak and @is_set_off_before))
     and (other.last() <= @found.last() or (@is_leak and @is_set_off_after))
@@ -76,6 +84,12 @@ fn Fit.overrules(self, other: Sighting, marker: Marker) -> Bool {
 
 // Puts the fits in place of the sightings that they overrule. They come first, so as to win a tie.
 fn prefer_fits(take sightings: List<Sighting>, fits: [Fit], markers: [Marker]) -> List<Sighting> {
+  claim every found in result {
+    (old sightings).has(found) or fits.any(it => it.found == found)
+  }
+
+  claim every found in old sightings { found.runs.size > 1 or result.has(found) }
+
   if fits.is_empty() { return sightings }
 
   // For a marker and a node, the fit that has a piece which ends there.

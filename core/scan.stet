@@ -53,16 +53,19 @@ pub fn Scanner.scan(self, layer: Layer) -> List<Sighting> {
   var sightings = List<Sighting>(), fits = List<Fit>(), seen = Numbers()
   for at, node in layer.nodes {
     invariant are_found_before(at, sightings, layer, @markers)
+    invariant are_true(sightings, fits, layer, @markers)
 
     candidates = @starts.at(layer, at, is_after_mask: false)
     following =
       layer.byte(if candidates.is_empty() { dead_end } else { starts.past_gap(layer, at) })
+    proof wholes_are_tried(candidates, layer, at, following, @markers)
     for tried, start in candidates {
       invariant are_found_before(at, sightings, layer, @markers)
+      invariant are_true(sightings, fits, layer, @markers)
       invariant every index, marker in @markers {
         if starts_whole(layer, at, marker)
-            and candidates[..tried].any(it => it.begins(index, marker)) {
-          sighting.show_at_least(sightings, index, marker.value.size)
+            and candidates[..tried].any(it => is_tried(it, index, following)) {
+          sighting.show_unbroken(sightings, index, marker.value.size)
         }
       }
 
@@ -83,6 +86,7 @@ pub fn Scanner.scan(self, layer: Layer) -> List<Sighting> {
     after_first = layer.byte(starts.past_gap(layer, before.next))
     for start in @starts.at(layer, before.next, is_after_mask: true) {
       invariant are_found_before(at + 1, sightings, layer, @markers)
+      invariant are_true(sightings, fits, layer, @markers)
 
       if not before.can_hide(start.from) or not start.may_go_on(after_first, true) { continue }
       if @fit(layer, edit seen, before.next, start) is some(it) { fits.push(it) }
@@ -91,6 +95,12 @@ pub fn Scanner.scan(self, layer: Layer) -> List<Sighting> {
       if seen.before(layer, before.next).is_past_point { continue }  // Then that was no mask.
       sighting.keep_best(edit sightings, found)
     }
+  }
+
+  prove every found in sightings {
+    found.runs.sum(run => run.to - run.from) <= @markers[found.marker].value.size
+  } by {
+    runs_fit(found.runs, layer, @markers[found.marker])
   }
 
   prefer_fits(sightings, fits, @markers)
@@ -112,6 +122,7 @@ fn Scanner.follow(
   claim if start.from == 0 and starts_whole(layer, first, @markers[start.marker]) {
     result is some(found)
       and found.marker == start.marker
+      and found.runs.size == 1
       and found.runs.sum(run => run.to - run.from) == @markers[start.marker].value.size
   }
 

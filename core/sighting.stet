@@ -101,6 +101,16 @@ pub spec fn show_at_least(sightings: [Sighting], marker: Int, count: Int) -> Boo
   }
 }
 
+// The same, but if it's just so many, they're in one run.
+pub spec fn show_unbroken(sightings: [Sighting], marker: Int, count: Int) -> Bool {
+  any found in sightings { found.is_unbroken(marker, count) }
+}
+
+pub spec fn Sighting.is_unbroken(self, marker: Int, count: Int) -> Bool {
+  @marker == marker
+    and @runs.sum(run => run.to - run.from) >= count + if @runs.size > 1 { 1 } else { 0 }
+}
+
 // Whether, of every marker, the kept sightings show as much as any of the others.
 pub spec fn lose_nothing(kept: [Sighting], others: [Sighting]) -> Bool {
   every other in others {
@@ -133,6 +143,13 @@ pub fn one_for_each_leak(take sightings: List<Sighting>) -> List<Sighting> {
 pub fn keep_best(edit kept: List<Sighting>, take found: Sighting) {
   claim every it in kept { it == old found or (old kept).has(it) }
   claim lose_nothing(kept, old kept) and lose_nothing(kept, [old found])
+  claim every marker: Int {
+    every count: Int {
+      if show_unbroken(old kept, marker, count) or (old found).is_unbroken(marker, count) {
+        show_unbroken(kept, marker, count)
+      }
+    }
+  }
 
   while kept.last() is some(previous) and is_same_leak(previous, found) {
     if rank(found) <= rank(previous) { return }

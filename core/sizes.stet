@@ -51,10 +51,13 @@ pub spec fn needs_size(
     and (any at in 0..is_size.size {
       is_size[at] and (takes_in(part, at) or part.encodings.size > 0)
     })
-    and every other in without_sizes {
-      other.marker != part.marker
-        or every at: Int { not (takes_in(part, at) and takes_in(other, at)) }
-    }
+    and not overlaps_any(part, without_sizes)
+}
+
+pub spec fn overlaps_any(found: Sighting, others: [Sighting]) -> Bool {
+  any at: Int {
+    takes_in(found, at) and others.any(it => it.marker == found.marker and takes_in(it, at))
+  }
 }
 
 pub spec fn takes_in(found: Sighting, at: Int) -> Bool {
@@ -71,13 +74,39 @@ pub fn find_leaks(scanner: Scanner, text: [u8], is_size: [Bool], depth: Size) ->
     }
   }
 
-  var sightings = search.find_leaks(scanner, text, depth)
+  // It leaves out just the parts that need a size.
+  claim every plain in search.find_leaks(scanner, text, depth) {
+    result.has(plain) != needs_size(
+      plain,
+      scanner.markers,
+      is_size,
+      search.find_leaks(scanner, blank_out(text, is_size), depth),
+    )
+  }
+
+  sightings = search.find_leaks(scanner, text, depth)
   if not is_size.has(true) { return sightings }
   if not sightings.any(it => may_need_size(it, scanner.markers, is_size)) { return sightings }
 
-  leaked = places_of(search.find_leaks(scanner, blank_out(text, is_size), depth))
-  sightings.retain(it => not may_need_size(it, scanner.markers, is_size) or is_among(it, leaked))
-  sightings
+  without_sizes = search.find_leaks(scanner, blank_out(text, is_size), depth)
+  leaked = places_of(without_sizes)
+
+  var kept = List<Sighting>()
+  for done, found in sightings {
+    invariant every it in kept {
+      sightings.has(it) and not needs_size(it, scanner.markers, is_size, without_sizes)
+    }
+
+    invariant every it in sightings[..done] {
+      kept.has(it) or needs_size(it, scanner.markers, is_size, without_sizes)
+    }
+
+    is_leak = not may_need_size(found, scanner.markers, is_size) or is_among(found, leaked)
+    prove is_leak != needs_size(found, scanner.markers, is_size, without_sizes)
+    if is_leak { kept.push(found) }
+  }
+
+  kept
 }
 
 // Under an encoding, a size can also make part of a mask, which may lie outside the sighting.
@@ -90,6 +119,10 @@ fn may_need_size(found: Sighting, markers: [Marker], is_size: [Bool]) -> Bool {
 data Place { marker: Int, at: Int }
 
 fn places_of(sightings: [Sighting]) -> Set<Place> {
+  claim every place: Place {
+    result.has(place) == sightings.any(it => it.marker == place.marker and takes_in(it, place.at))
+  }
+
   var places = Set<Place>()
   for found in sightings {
     for at in found.first()..found.last() + 1 { places.add(Place { marker: found.marker, at }) }
@@ -99,5 +132,9 @@ fn places_of(sightings: [Sighting]) -> Set<Place> {
 }
 
 fn is_among(found: Sighting, places: Set<Place>) -> Bool {
+  claim result == any at: Int {
+    takes_in(found, at) and places.has(Place { marker: found.marker, at })
+  }
+
   any at in found.first()..found.last() + 1 { places.has(Place { marker: found.marker, at }) }
 }
