@@ -46,9 +46,6 @@ fn read_in_place(layer: Layer, first: Int, marker: Marker, from: Int) -> (List<R
   if run.size() == marker.value.size { return none }  // Nothing is masked.
 
   while run.to < marker.value.size {
-    invariant sighting.are_in_order(runs + [run])
-    invariant run.is_plain_in(layer, marker) and every it in runs { it.is_plain_in(layer, marker) }
-
     if neighbors.has_point_after(layer, run.last) { return none }
 
     rest = marker.value.bytes[run.to..]

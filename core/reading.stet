@@ -145,6 +145,10 @@ pub fn read_as_written(
     it.framings.is_empty() and it.is_in_output(bytes, markers, depth)
   }
 
+  claim every index, marker in markers {
+    if forms.has_whole(bytes, marker, depth) { show_at_least(result, index, marker.value.size) }
+  }
+
   claim every plain in search.find_leaks(scanner, bytes, depth) {
     sizes.needs_size(
       plain,

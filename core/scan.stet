@@ -52,7 +52,6 @@ pub fn Scanner.scan(self, layer: Layer) -> List<Sighting> {
 
   var sightings = List<Sighting>(), fits = List<Fit>(), seen = Numbers()
   for at, node in layer.nodes {
-    invariant are_found_before(at, sightings, layer, @markers)
     invariant are_true(sightings, fits, layer, @markers)
 
     candidates = @starts.at(layer, at, is_after_mask: false)

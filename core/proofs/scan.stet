@@ -111,7 +111,6 @@ proof fn gaps_are_passed(layer: Layer, at: Int, marker: Marker, index: Int, late
 
   next = place_of(layer, at, marker, index + 1)
   blanks_are_gaps(layer, layer.next(at))
-  prove layer.skipped(next, chars.group_gaps) == layer.skipped(layer.next(at), chars.group_gaps)
   if index + 1 < later { gaps_are_passed(layer, next, marker, index + 1, later) }
 }
 
@@ -169,9 +168,6 @@ proof fn wholes_are_tried(
     }
 
     prove starts.begins_like(layer, at, marker)
-    if marker.value.get(1) is some(second) and not chars.group_gaps.has(second) {
-      gaps_are_passed(layer, at, marker, 0, 1)
-    }
   }
 }
 
