@@ -89,18 +89,26 @@ fn prefer_fits(take sightings: List<Sighting>, fits: [Fit], markers: [Marker]) -
 
   if fits.is_empty() { return sightings }
 
-  // For a marker and a node, the fit that has a piece which ends there.
-  var fit_at = Map<(Int, Int), Int>()
-  for index, it in fits {
-    for run in it.found.runs { fit_at[(it.found.marker, run.last)] = index }
+  if sightings.any(it => not it.is_in_place) {
+    fit_at = by_piece(fits)
+    sightings.retain(other => not other.runs.any(run => {
+      fit_at.get((other.marker, run.last)) is some(index)
+        and fits[index].overrules(other, markers[other.marker])
+    }))
   }
 
-  sightings.retain(other => not other.runs.any(run => {
-    fit_at.get((other.marker, run.last)) is some(index)
-      and fits[index].overrules(other, markers[other.marker])
-  }))
-
   // A full stop can be taken for a mask, so of two fits, the one that hides more at its start wins.
-  leaks = fits.filter(it => it.is_leak).map(it => it.found)
-  leaks.sorted_by(it => -it.runs[0].from) + sightings
+  var leaks = fits.filter_map(it => if it.is_leak { some(it.found) } else { none })
+  leaks.sort_by(it => -it.runs[0].from)
+  leaks + sightings
+}
+
+// For a marker and a node, the index of the fit that has a piece which ends there.
+fn by_piece(fits: [Fit]) -> Map<(Int, Int), Int> {
+  var indexes = Map<(Int, Int), Int>()
+  for index, it in fits {
+    for run in it.found.runs { indexes[(it.found.marker, run.last)] = index }
+  }
+
+  indexes
 }

@@ -25,15 +25,15 @@ pub data Before {
   is_in_number: Bool = false,
   is_past_point: Bool = false,
 
-  mask_size: Int = 0,
+  mask_size: u32 = 0,
 
   // How much of that mask comes after a blank, if one is before it or where its character changes.
   // It's 0 just after a blank that follows no mask.
-  mask_since_blank: Int? = none,
+  mask_since_blank: u32? = none,
 }
 
 // Takes in one more of a mask's characters, and what came before that.
-fn Before.add_mask(edit self, earlier: Before, size: Int) {
+fn Before.add_mask(edit self, earlier: Before, size: u32) {
   if earlier.mask_size + size <= @mask_size { return }
   @mask_size = earlier.mask_size + size
   @mask_since_blank = earlier.mask_since_blank.map(it => it + size)
@@ -62,7 +62,7 @@ fn look_back(layer: Layer) -> List<Before> {
 
       // A separator after the mask may be a value's own character.
       for next in [layer.next(symbol.last), symbol.next] {
-        behind[next].add_mask(behind[at], symbol.size)
+        behind[next].add_mask(behind[at], u32(symbol.size))
       }
 
       is_new_mask =
