@@ -40,6 +40,8 @@ fn loads() -> List<Load> {
     Load { name: "escaped_quotes", head: `"t":"`, unit: `\"` },
     Load { name: "backslashes", head: `"t":"`, unit: `\`, tail: `"` },
     Load { name: "wrong_sizes", unit: "fff0\r\n1\r\n" },
+    Load { name: "sized_parts", unit: "8\r\n41089475\r\n2\r\n;;\r\n" },
+    Load { name: "sized_leaks", unit: "9\r\n410894752\r\n4\r\n;;;;\r\n", leaks_in_unit: 1 },
     Load { name: "one_size", unit: "0", tail: "\r\n" },
     Load { name: "dashes", unit: "INFO ---------------- ----------------\n" },
     Load { name: "one_row", unit: "4141 " },
