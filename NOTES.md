@@ -86,9 +86,9 @@
   and so are those of one that starts inside another.
 - One dot between two digits never stands for a hidden character. A value may go on past one, with
   nothing hidden, if what follows ends the value or has 3 characters or 4 digits.
-- A dot just after a mask is part of it, unless the value's masks all fit without that full stop. So
-  is a mask's character past a blank, but after one piece from the middle, more of the same
-  character always is. So `**** 9475 **** **** ****` doesn't fit.
+- A dot just after a mask is part of it, unless the value's masks all fit without that full stop. The
+  same goes for a mask's character past a separator, as in `**** 9475 **** **** #2`. But after one
+  piece from the middle, more of the same mask always counts, so `**** 9475 **** **** ****` doesn't fit.
 - An `x`, or another mask's character, in a token's prefix is taken for part of a mask that it follows.
 - A line break in a mask, or between a mask and a piece, parts them.
 - A card number's groups may be parted by any run of blanks, `-` and `+`.
