@@ -1,6 +1,7 @@
 import random
 import ./span { Span, spans_of }
-import ../tests/frames { jumble, payload_offsets }
+import ../tests/drawing { jumble }
+import ../tests/framing_model { payload_offsets }
 
 test "each framing reads the payloads of the one before, and origins are in the output" {
   joined = join("[<a]-[]-[bc>d<e]", [:records("[", "]"), :records("<", ">")])

@@ -1,7 +1,8 @@
 import random
 import ./marker { Policy }
 import ./values
-import ../tests/frames { cut, jumble, lines }
+import ../tests/drawing { cut, jumble }
+import ../tests/framing_model { lines }
 
 const card = "4539148803436467"
 

@@ -2,8 +2,8 @@ import codec
 import random
 import ./marker { Policy }
 import ./values
-import ../tests/frames { jumble }
-import ../tests/model { Stack, hide }
+import ../tests/drawing { jumble }
+import ../tests/encoding_model { Stack, hide }
 
 fn card_marker() -> Marker {
   Marker.new("card", "4539148803436467", values.card_number(), Policy {})

@@ -3,7 +3,7 @@
 import canary { Finding, Framing, Markers, Output, Policy, Span }
 import codec
 import random { Rng }
-import ./frames { events, lines }
+import ./framing_model { events, lines }
 import ./helpers { only, search_framed, search_log }
 
 fn search(seed: Str, log: Str, declarations: [List<Framing>] = [[:chunks]]) -> List<Finding> {

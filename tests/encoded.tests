@@ -1,7 +1,7 @@
 import canary { Markers }
 import codec
+import ./encoding_model { hex_gaps }
 import ./helpers { only, search_log }
-import ./model { hex_gaps }
 
 test "hex is found in either case, after an odd or an even number of other digits" {
   var markers = Markers("seed")

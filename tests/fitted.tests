@@ -2,9 +2,9 @@
 
 import canary { Markers, Policy }
 import random { Rng }
-import ./frames { frame, lines }
+import ./encoding_model { Stack, hide_evenly }
+import ./framing_model { frame, lines }
 import ./helpers { counts_escape, only, search_framed, search_log }
-import ./model { Stack, hide_evenly }
 
 // What each finding shows, and where.
 fn places(markers: Markers, log: Str) -> List<(Text, Int, Int)> {

@@ -1,9 +1,8 @@
 import canary { EmptyDelimiter, Finding, Framing, Markers, Output, Piece, Policy, WriteRange }
+import ./framing_model { events, lines }
 import ./helpers { only, search_framed }
 
 const card = "4108947524824351"
-const lines: Framing = :records("INFO ", "\n")
-const events: Framing = :records(`"t":"`, `"`)
 
 fn planted() -> Markers {
   var markers = Markers("seed")

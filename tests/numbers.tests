@@ -3,8 +3,9 @@
 import canary { Markers, Policy }
 import codec
 import random
+import ./drawing { one_of, plant }
+import ./encoding_model { Stack, hide_evenly }
 import ./helpers { counts_escape, only, search_log }
-import ./model { Stack, hide_evenly }
 
 fn with_card(policy: Policy = Policy { allow_last: 4 }) -> Markers {
   var markers = Markers("seed")
@@ -90,14 +91,6 @@ test "someone else's masked card isn't taken for a password's end" {
   expect places(markers, "with **** **** **** 045") == [("*************045", 20, 23)]
 }
 
-fn plant(edit markers: Markers, kind: Int, policy: Policy) -> Text {
-  match kind {
-    0 => markers.card_number("marker", policy)
-    1 => markers.password("marker", policy)
-    else => markers.token("marker", policy, size: 16, alphabet: canary.hex_digits)
-  }
-}
-
 // Joins the parts of a line, which are given from one end of a value toward the other.
 fn line(parts: [Str], is_head: Bool) -> Text {
   ";" + (if is_head { parts.join("") } else { parts.reversed().join("") }) + ";"
@@ -113,7 +106,7 @@ test "a piece with a digit beside it is judged as if one or the other weren't th
     (is_head, size, other_size) = (rng.chance(0.5), 1 + rng.below(9), [0, 4, 5, 6][rng.below(4)])
     allowed = [0, other_size][rng.below(2)]
     policy = if is_head { Policy { allow_last: allowed } } else { Policy { allow_first: allowed } }
-    value = plant(edit markers, rng.below(3), policy)
+    value = plant(edit markers, one_of([:card, :password, :hex_token], edit rng), policy)
     (piece, other) = if is_head {
       (value[..size], value.last_bytes(other_size))
     } else {
@@ -186,7 +179,7 @@ test "a piece with a dot put into it is one piece" {
 
 test "a value with a dot put into it is found whole, even between two digits" (seed: u64) {
   var rng = random.new(seed), markers = Markers(seed.le_bytes())
-  value = plant(edit markers, rng.below(3), Policy {})
+  value = plant(edit markers, one_of([:card, :password, :hex_token], edit rng))
   for at in 1..16 {
     expect only(search_log(markers, "7{value[..at]}.{value[at..]}7", 0)).is_complete()
   }

@@ -1,8 +1,9 @@
 import canary { Markers, Policy }
 import codec
 import random
+import ./drawing { one_of, plant }
+import ./encoding_model { Stack, hide_evenly }
 import ./helpers { counts_escape, only, search_log }
-import ./model { Stack, hide_evenly }
 
 test "a piece is reported with how much showed" {
   var markers = Markers("seed")
@@ -137,12 +138,7 @@ test "a piece is judged the same after anything that looks like the start of an 
 ) {
   var rng = random.new(seed), markers = Markers(seed.le_bytes())
   policy = Policy { allow_first: rng.below(7), allow_last: rng.below(7) }
-  value = match rng.below(3) {
-    0 => markers.card_number("marker", policy)
-    1 => markers.password("marker", policy)
-    else => markers.token("marker", policy, size: 16, alphabet: "01234567abcdnrtu")
-  }
-
+  value = plant(edit markers, one_of([:card, :password, :escape_token], edit rng), policy)
   size = 5 + rng.below(8)
   from = rng.below(17 - size)
   dot = ["", "", "."][rng.below(3)]

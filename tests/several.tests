@@ -3,8 +3,8 @@
 import canary { Markers, Output }
 import codec
 import random
+import ./encoding_model { Stack, hide }
 import ./helpers { search_log }
-import ./model { Stack, hide }
 
 // The key's prefix holds the whole card number, so each leak of the key is one of the card too.
 type Secret = password | card | key

@@ -3,6 +3,7 @@
 import canary { Framing, Span }
 import codec
 import random { Rng }
+import ./drawing { cut }
 
 pub const lines: Framing = :records("INFO ", "\n")
 pub const events: Framing = :records(`"t":"`, `"`)
@@ -34,19 +35,6 @@ pub fn frame(text: [u8], edit rng: Rng) -> Framed {
   }
 
   framed
-}
-
-// Some of the parts may be empty.
-pub fn cut(bytes: [u8], edit rng: Rng) -> List<List<u8>> {
-  longest = [1, 3, 40][rng.below(3)]
-  var parts = List<List<u8>>(), at = 0
-  while at < bytes.size {
-    end = min(at + rng.below(longest + 1), bytes.size)
-    parts.push(copy bytes[at..end])
-    at = end
-  }
-
-  parts
 }
 
 // Some kind of record that can hold any part of the text.
@@ -179,10 +167,4 @@ fn ends_hex_word(line: [u8], at: Int, size: Int) -> Bool {
 
 fn is_alphanumeric(line: [u8], at: Int) -> Bool {
   line.get(at) is some('0'..='9' | 'a'..='z' | 'A'..='Z')
-}
-
-// Some of the bits, which ~ parts, in any order.
-pub fn jumble(bits: Str, count: Int, edit rng: Rng) -> Text {
-  choices = bits.split('~').list()
-  List.filled_by(count, _ => choices[rng.below(choices.size)]).join("")
 }
