@@ -1,6 +1,7 @@
-import canary { Encoding, Markers, Policy }
+import canary { Encoding, Markers }
 import codec
 import ./helpers { only, search_log }
+import ./known { last_four, with_card, with_card_and_password }
 
 test "percent escapes are found in a URL" {
   var markers = Markers("seed")
@@ -36,17 +37,14 @@ fn whole_place(markers: Markers, log: Str, depth: Size) -> (List<Encoding>, Int,
 }
 
 test "a card is found when a line break falls just after an escape's backslash" {
-  var markers = Markers("seed")
-  expect markers.card_number("card", Policy { allow_last: 4 }) == "4108947524824351"
+  markers = with_card(last_four)
   log = `\x34\x31\x30\x38\x39\x34\x37\x35\` + "\n" + `x32\x34\x38\x32\x34\x33\x35\x31`
   expect whole_place(markers, log, 1) == ([:backslash], 0, 65)
   expect whole_place(markers, codec.base64(log), 2) == ([:base64, :backslash], 0, 87)
 }
 
 test "a line break after a backslash may be a wrapped escape or a continued line" {
-  var markers = Markers("seed")
-  expect markers.password("password") == "P$LqeJ0M0e0f5moa"
-  _ = markers.card_number("card", Policy { allow_last: 4 })
+  markers = with_card_and_password()
   expect whole_place(markers, "41089475\\\n24824351", 1) == ([:backslash], 0, 18)
   expect whole_place(markers, "P\\\r\n  u0024LqeJ0M0e0f5moa", 1) == ([:backslash], 0, 25)
 }

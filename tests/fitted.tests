@@ -4,18 +4,8 @@ import canary { Markers, Policy }
 import random { Rng }
 import ./encoding_model { Stack, hide_evenly }
 import ./framing_model { frame, lines }
-import ./helpers { counts_escape, only, search_framed, search_log }
-
-// What each finding shows, and where.
-fn places(markers: Markers, log: Str) -> List<(Text, Int, Int)> {
-  search_log(markers, log).map(it => (it.visible, Int(it.start), Int(it.end)))
-}
-
-fn with_card(seed: Str = "seed", policy: Policy = Policy {}) -> Markers {
-  var markers = Markers(seed)
-  _ = markers.card_number("card", policy)
-  markers
-}
+import ./helpers { counts_escape, only, places, search_framed, search_log }
+import ./known { last_four, strict, with_card }
 
 test "a card that shows digits from its middle is one finding, with each in its place" {
   (seed, card, log, end) = each(
@@ -37,13 +27,13 @@ test "so is a password" {
 }
 
 test "a full stop doesn't hide a group from a card's middle" {
-  markers = with_card(policy: Policy { allow_last: 4 })
+  markers = with_card(last_four)
   expect places(markers, "**** 9475 **** ****.") == [("****9475********", 5, 9)]
   expect places(markers, each("**** **** **** 4351.", "*** 9475 ***")).is_empty()
 }
 
 test "a full stop doesn't hide the start of a card in a fixed-width record" {
-  expect places(with_card(), "0004108************.") == [("4108************", 3, 7)]
+  expect places(with_card(strict), "0004108************.") == [("4108************", 3, 7)]
 }
 
 test "a full stop doesn't move a piece that also reads the same one place earlier" {
@@ -60,7 +50,7 @@ test "a full stop doesn't move a piece that also reads the same one place earlie
 
 test "a mask that goes on past the value's end doesn't fit" {
   rest = each("*", "..", " ****")
-  expect places(with_card(), "**** 9475 **** ****" + rest).is_empty()
+  expect places(with_card(strict), "**** 9475 **** ****" + rest).is_empty()
 }
 
 test "a piece beyond a mask that could end the value counts if it's long, or touches the mask" {
@@ -76,12 +66,14 @@ test "a piece beyond a mask that could end the value counts if it's long, or tou
     ("410894752482435* 1 item", "410894752482435*"),
   )
 
-  expect only(search_log(with_card(), log)).visible == visible
+  expect only(search_log(with_card(strict), log)).visible == visible
 }
 
 // As written, the 7 could be the card's last digit.
 test "masks that fit across a framing win over a guess that shows as much" {
-  finding = only(search_framed(with_card("seed 16"), "INFO 4***1***6***7*\nINFO **\n", [[lines]]))
+  var markers = Markers("seed 16")
+  _ = markers.card_number("card")
+  finding = only(search_framed(markers, "INFO 4***1***6***7*\nINFO **\n", [[lines]]))
   expect finding.visible == "4***1***6***7***"
 }
 

@@ -1,18 +1,10 @@
-import canary { EmptyDelimiter, Finding, Framing, Markers, Output, Piece, Policy, WriteRange }
+import canary { EmptyDelimiter, Finding, Framing, Output, Piece, Policy, WriteRange }
 import ./framing_model { events, lines }
 import ./helpers { only, search_framed }
-
-const card = "4108947524824351"
-
-fn planted() -> Markers {
-  var markers = Markers("seed")
-  expect markers.card_number("card", Policy { allow_last: 4 }) == card
-  expect markers.password("password") == "P$LqeJ0M0e0f5moa"
-  markers
-}
+import ./known { card, with_card, with_card_and_password }
 
 fn search(log: Str, declarations: [List<Framing>] = [], depth: Size = 3) -> List<Finding> {
-  search_framed(planted(), log, declarations, depth)
+  search_framed(with_card_and_password(), log, declarations, depth)
 }
 
 fn spans(finding: Finding) -> Text { finding.spans.map(it => "{it.start}..{it.end}").join(" ") }
@@ -23,7 +15,7 @@ test "a value is found across prefixed lines, and its writes leave out the prefi
   output.write("log", "10:00 INFO 41089475\n")
   output.write("log", "10:00 INFO 24824351\n")
 
-  finding = only(planted().search(output, 0))
+  finding = only(with_card_and_password().search(output, 0))
   expect finding.framings == [lines] and spans(finding) == "11..19 31..39"
   expect finding.pieces == [Piece { from: 0, to: 16, start: 11, end: 39 }]
   expect finding.writes
@@ -38,7 +30,7 @@ test "a declaration is only for its own destination" {
   var output = Output()
   output.declare("reply", [lines])
   output.write("log", "10:00 INFO 41089475\n10:00 INFO 24824351\n")
-  expect planted().search(output, 0).is_empty()
+  expect with_card_and_password().search(output, 0).is_empty()
   expect output.bytes("reply") is none
 }
 
@@ -47,7 +39,7 @@ test "a declaration doesn't change the order of the destinations" {
   output.declare("log", [lines])
   output.write("reply", card)
   output.write("log", card)
-  expect planted().search(output).map(it => it.destination) == ["reply", "log"]
+  expect with_card_and_password().search(output).map(it => it.destination) == ["reply", "log"]
 }
 
 test "records with an empty opening or closing are refused, and nothing is declared" {
@@ -56,7 +48,7 @@ test "records with an empty opening or closing are refused, and nothing is decla
   empty = each(Framing.records("", "\n"), Framing.records("INFO ", ""))
   expect output.declare("log", [empty]) fails EmptyDelimiter {}
   expect output.declare("log", [lines, empty]) fails EmptyDelimiter {}
-  expect planted().search(output).is_empty()
+  expect with_card_and_password().search(output).is_empty()
 }
 
 test "a framing takes no depth, and an escaped quote doesn't end an event" {
@@ -139,9 +131,7 @@ test "a value is found across events that chunks have cut" {
 
 // As written, the sizes 4 and 8 make a wrapped 475248, most of whose bytes are framing.
 test "a part that runs into the sizes of chunks isn't reported again" {
-  var markers = Markers("seed")
-  expect markers.card_number("card", Policy { report_from: 6 }) == card
-
+  markers = with_card(Policy { report_from: 6 })
   log = "2\r\n41\r\n4\r\n0894\r\n4\r\n7524\r\n8\r\n824351;;\r\n"
   expect search_framed(markers, log, []).any(it => it.visible == "*****475248*****")
   expect only(search_framed(markers, log, [[:chunks]])).is_complete()

@@ -24,6 +24,11 @@ pub fn search_framed(
   markers.search(output, depth)
 }
 
+// What each finding shows, and where.
+pub fn places(markers: Markers, log: Str) -> List<(Text, Int, Int)> {
+  search_log(markers, log).map(it => (it.visible, Int(it.start), Int(it.end)))
+}
+
 // Whether a finding may have counted a real escape's digits, before a piece that was written from
 // the value's character `from` on. It may only do that if the longer piece is reported with no
 // mask.

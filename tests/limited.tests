@@ -1,17 +1,8 @@
-import canary { Finding, Leaked, Limit, Markers, Output, Policy, Span }
+import canary { Finding, Leaked, Limit, Output, Span }
 import codec
 import ./framing_model { lines }
 import ./helpers { only }
-
-const card = "4108947524824351"
-const password = "P$LqeJ0M0e0f5moa"
-
-fn planted() -> Markers {
-  var markers = Markers("seed")
-  expect markers.card_number("card", Policy { allow_last: 4 }) == card
-  expect markers.password("password") == password
-  markers
-}
+import ./known { card, password, with_card_and_password }
 
 fn log(text: Str) -> Output {
   var output = Output()
@@ -25,22 +16,24 @@ fn records(text: Str) -> Output {
   output
 }
 
-fn search(output: Output, limit: Limit?) -> List<Finding> { planted().search(output, limit: limit) }
+fn search(output: Output, limit: Limit?) -> List<Finding> {
+  with_card_and_password().search(output, limit: limit)
+}
 
 // Each finding's range, and its count of more.
-fn places(findings: [Finding]) -> Text {
+fn ranges(findings: [Finding]) -> Text {
   findings.map(it => "{it.start}..{it.end}+{it.more}").join(" ")
 }
 
 fn failure(output: Output, limit: Limit?, depth: Size = 3) -> Leaked {
-  markers = planted()
+  markers = with_card_and_password()
   markers.check(output, depth, limit) catch leaked { return leaked }
   panic("the check passed")
 }
 
 test "a limit keeps the early findings, and a check's text still counts every leak" {
   output = log("{card}\n".repeat(5))
-  expect places(search(output, 2)) == "0..16+0 17..33+3"
+  expect ranges(search(output, 2)) == "0..16+0 17..33+3"
   expect "{failure(output, 2)}".lines() == [
     "found 5 leaks:",
     "  card reached log, line 1, bytes 0..16, as plain text: all 16 characters ({card})",
@@ -50,19 +43,19 @@ test "a limit keeps the early findings, and a check's text still counts every le
 
 test "a limit changes nothing until there are more findings than it" {
   output = log("{card}\n".repeat(5))
-  all = planted().search(output)
-  expect places(all) == "0..16+0 17..33+0 34..50+0 51..67+0 68..84+0"
+  all = with_card_and_password().search(output)
+  expect ranges(all) == "0..16+0 17..33+0 34..50+0 51..67+0 68..84+0"
   expect search(output, each(5, 100)) == all
 
   findings = search(output, 4)
-  expect places(findings) == "0..16+0 17..33+0 34..50+0 51..67+1"
+  expect ranges(findings) == "0..16+0 17..33+0 34..50+0 51..67+1"
   expect "{findings[3]}".ends_with(", and 1 more")
 }
 
 test "a limit counts for each marker by itself" {
   output = log("{card}\n{password}\n{card}\n{password}\n{card}\n")
   expect search(output, 1).map(it => it.marker) == ["card", "password"]
-  expect places(search(output, 1)) == "0..16+2 17..33+1"
+  expect ranges(search(output, 1)) == "0..16+2 17..33+1"
   expect search(output, 2).map(it => (it.line, it.more)) == [(1, 0), (2, 0), (3, 1), (4, 0)]
 }
 
@@ -70,23 +63,23 @@ test "a limit counts for each destination by itself" {
   var output = Output()
   for name in ["reply", "reply", "log", "log", "log"] { output.write(name, "{card}\n") }
   expect search(output, 1).map(it => it.destination) == ["reply", "log"]
-  expect places(search(output, 1)) == "0..16+1 0..16+2"
+  expect ranges(search(output, 1)) == "0..16+1 0..16+2"
   expect "{failure(output, 1)}".starts_with("found 5 leaks:")
 }
 
 test "parts are limited too, and allowed fragments still pass" {
   findings = search(log("paid ****24351\n".repeat(3)), 2)
-  expect places(findings) == "9..14+0 24..29+1" and findings.all(it => it.shown == 5)
-  expect planted().check(log("paid ****4351\n".repeat(3)), limit: 1) succeeds
+  expect ranges(findings) == "9..14+0 24..29+1" and findings.all(it => it.shown == 5)
+  expect with_card_and_password().check(log("paid ****4351\n".repeat(3)), limit: 1) succeeds
 }
 
 test "a limit keeps an early finding under an encoding, and counts only what the depth reaches" {
   output = log("34313038393437353234383234333531;{card}")
   deep = search(output, 1)
-  expect places(deep) == "0..32+1" and deep[0].is_complete() and deep[0].encodings == [:hex]
+  expect ranges(deep) == "0..32+1" and deep[0].is_complete() and deep[0].encodings == [:hex]
 
-  shallow = planted().search(output, 0, 1)
-  expect places(shallow) == "33..49+0" and shallow[0].encodings.is_empty()
+  shallow = with_card_and_password().search(output, 0, 1)
+  expect ranges(shallow) == "33..49+0" and shallow[0].encodings.is_empty()
   expect failure(output, 1).findings == deep and failure(output, 1, depth: 0).findings == shallow
 }
 
@@ -96,24 +89,24 @@ test "a limit counts leaks across records, and not each reading of one" {
   expect framed.spans == [Span { start: 5, end: 13 }, Span { start: 19, end: 27 }]
 
   plain = search(records("INFO {card}\n".repeat(2)), 1)
-  expect places(plain) == "5..21+1" and plain[0].framings.is_empty()
+  expect ranges(plain) == "5..21+1" and plain[0].framings.is_empty()
 }
 
 test "the first whole value takes the last place, if only parts would be kept" {
   output = log("paid ****24351\n".repeat(3) + "{card}\n".repeat(2))
-  expect places(search(output, 1)) == "45..61+4"
-  expect places(search(output, 2)) == "9..14+0 45..61+3"
-  expect places(search(output, 4)) == "9..14+0 24..29+0 39..44+0 45..61+1"
+  expect ranges(search(output, 1)) == "45..61+4"
+  expect ranges(search(output, 2)) == "9..14+0 45..61+3"
+  expect ranges(search(output, 4)) == "9..14+0 24..29+0 39..44+0 45..61+1"
 }
 
 test "a whole value across records isn't left out for a part either" {
   output = records("paid ****24351\nINFO 41089475\nINFO 24824351\n")
-  expect places(search(output, 1)) == "20..42+1"
+  expect ranges(search(output, 1)) == "20..42+1"
 }
 
 test "an early part doesn't give way to a second whole value, or to a larger part" {
-  expect places(search(log("{card}\npaid ****24351\n{card}\n"), 2)) == "0..16+0 26..31+1"
-  expect places(search(log("paid ****24351\npaid ****947524824351\n"), 1)) == "9..14+1"
+  expect ranges(search(log("{card}\npaid ****24351\n{card}\n"), 2)) == "0..16+0 26..31+1"
+  expect ranges(search(log("paid ****24351\npaid ****947524824351\n"), 1)) == "9..14+1"
 }
 
 // The card's first characters, which are only found across the records.
@@ -142,7 +135,7 @@ test "nor does a part in a dump, which nobody declared" {
 
 test "an early framed part is kept if nothing larger would be with no framing" {
   later = each(framed_part(12) + framed_part(14), "WARN {card[..9]};\nWARN {card[..14]};\n")
-  expect places(search(records(framed_part(9) + later), 1)) == "5..20+2"
+  expect ranges(search(records(framed_part(9) + later), 1)) == "5..20+2"
 }
 
 type Secret = card | password

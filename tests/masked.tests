@@ -2,6 +2,7 @@ import canary { Markers, Piece, Policy }
 import codec
 import ./drawing { plant }
 import ./helpers { only, search_log }
+import ./known { with_card }
 
 fn in_groups(text: Str) -> Text { [text[..4], text[4..8], text[8..12], text[12..]].join(" ") }
 
@@ -124,9 +125,7 @@ test "a number beside a card that's masked as allowed isn't taken for the card's
     (Policy { allow_first: 6 }, "card 410894********** 24820 cents"),
   )
 
-  var markers = Markers("seed")
-  expect markers.card_number("card", policy) == "4108947524824351"
-  expect search_log(markers, log).is_empty()
+  expect search_log(with_card(policy), log).is_empty()
 }
 
 test "an escape between an allowed fragment and its mask isn't taken for one more character" {

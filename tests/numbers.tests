@@ -5,21 +5,16 @@ import codec
 import random
 import ./drawing { one_of, plant }
 import ./encoding_model { Stack, hide_evenly }
-import ./helpers { counts_escape, only, search_log }
-
-fn with_card(policy: Policy = Policy { allow_last: 4 }) -> Markers {
-  var markers = Markers("seed")
-  expect markers.card_number("card", policy) == "4108947524824351"
-  markers
-}
+import ./helpers { counts_escape, only, places, search_log }
+import ./known { last_four, strict, with_card }
 
 test "a decimal point isn't taken for a hidden digit" {
-  expect search_log(with_card(), "paid 41.89 ****4351").is_empty()
+  expect search_log(with_card(last_four), "paid 41.89 ****4351").is_empty()
 }
 
 test "a value with a dot put into it is found whole" {
   (log, end) = each(("4.108947524824351e+15", 17), ("4108.9475.2482.4351", 19))
-  finding = only(search_log(with_card(), log))
+  finding = only(search_log(with_card(last_four), log))
   expect (finding.shown, finding.start, finding.end) == (16, 0, end)
 }
 
@@ -28,7 +23,7 @@ test "a dot between two digits stands for no character where a star does, under 
   seed: u64,
 ) {
   var rng = random.new(seed)
-  markers = with_card(Policy {})
+  markers = with_card(strict)
   for log in ["7.108947****", "41.89****", "4108947.24824351", "****24.51", "****82435.7"] {
     starred = log.replace(".", "*")
     visible = only(search_log(markers, starred)).visible
@@ -57,21 +52,16 @@ test "no digit is hidden between two pieces that only a dot parts" (seed: u64) {
   }
 }
 
-// What each finding shows, and where.
-fn places(markers: Markers, log: Str) -> List<(Text, Int, Int)> {
-  search_log(markers, log).map(it => (it.visible, Int(it.start), Int(it.end)))
-}
-
 test "the end of a longer number doesn't make a leak of a card that's masked as allowed" {
   number = each("order 14108", "12:00:03.4108")
   mask = each("****", "************", "**** **** **** ")
-  expect search_log(with_card(), "{number} {mask}4351").is_empty()
+  expect search_log(with_card(last_four), "{number} {mask}4351").is_empty()
 }
 
 test "what else shows is judged without the end of a longer number" {
-  expect places(with_card(), "order 14108 ****824351") == [("**********824351", 16, 22)]
-  expect places(with_card(Policy {}), "order 14108 ****4351") == [("************4351", 16, 20)]
-  expect places(with_card(), "order 4108 ****43519") == [("4108************", 6, 10)]
+  expect places(with_card(last_four), "order 14108 ****824351") == [("**********824351", 16, 22)]
+  expect places(with_card(strict), "order 14108 ****4351") == [("************4351", 16, 20)]
+  expect places(with_card(last_four), "order 4108 ****43519") == [("4108************", 6, 10)]
 }
 
 test "a piece counts if it's a whole number, or its mask fits, or only an escape is beside it" {
@@ -81,7 +71,7 @@ test "a piece counts if it's a whole number, or its mask fits, or only an escape
     ("%224108****4351%22", 3, 15),
   )
 
-  expect places(with_card(), log) == [("4108********4351", start, end)]
+  expect places(with_card(last_four), log) == [("4108********4351", start, end)]
 }
 
 test "someone else's masked card isn't taken for a password's end" {
@@ -148,14 +138,14 @@ test "a piece with a digit beside it is judged as if one or the other weren't th
 }
 
 test "a piece counts beside a letter, a blank, a line break or an escape" {
-  markers = with_card(Policy {})
+  markers = with_card(strict)
   beside = each("a", " ", "\n", ",", "..", "%22", "%2522", `\x22`, `\042`, `\u0022`, `\\u0022`)
   before = each("", "7")
   expect only(search_log(markers, "{before}{beside}4108****4351{beside}7")).shown == 8
 }
 
 test "a wrapped escape's digits aren't part of a number" {
-  expect only(search_log(with_card(), "\\\nx224108****4351", 1)).shown == 8
+  expect only(search_log(with_card(last_four), "\\\nx224108****4351", 1)).shown == 8
 }
 
 test "a piece that's reported without a mask counts, whatever is beside it" {
@@ -166,11 +156,11 @@ test "a piece that's reported without a mask counts, whatever is beside it" {
     ("7.4108.9475.2482.4351.7", 16),
   )
 
-  expect only(search_log(with_card(Policy {}), log)).shown == shown
+  expect only(search_log(with_card(strict), log)).shown == shown
 }
 
 test "a piece with a dot put into it is one piece" {
-  markers = with_card(Policy {})
+  markers = with_card(strict)
   expect places(markers, "4108.9475 ****4351") == [("41089475****4351", 0, 18)]
   expect places(markers, "4108 ***2482.4351") == [("4108****24824351", 0, 17)]
   expect places(markers, "74108.9475 ***4351") == [("************4351", 14, 18)]
@@ -195,11 +185,11 @@ test "a fixed-width record counts if it shows only one end, whatever digit comes
 test "an escape's digits don't lengthen a mask that fits" {
   // This is hex with 0X before each byte, and that X is escaped. As hex, its 58 would be an X too.
   log = "************435100".bytes.map(byte => "0%58" + codec.hex([byte])).join("")
-  expect only(search_log(with_card(Policy {}), log)).shown == 4
+  expect only(search_log(with_card(strict), log)).shown == 4
 }
 
 test "a mask doesn't fit a number's end just because a digit past it is in its place" {
-  expect search_log(with_card(), "order 14108 ****2999").is_empty()
+  expect search_log(with_card(last_four), "order 14108 ****2999").is_empty()
 }
 
 test "a mask beside an allowed fragment isn't taken to hide that too" {

@@ -4,6 +4,7 @@ import random
 import ./drawing { one_of, plant }
 import ./encoding_model { Stack, hide_evenly }
 import ./helpers { counts_escape, only, search_log }
+import ./known { last_four, with_card }
 
 test "a piece is reported with how much showed" {
   var markers = Markers("seed")
@@ -14,8 +15,7 @@ test "a piece is reported with how much showed" {
 }
 
 test "a value that lacks its last character isn't complete" {
-  var markers = Markers("seed")
-  expect markers.card_number("card", Policy { allow_last: 4 }) == "4108947524824351"
+  markers = with_card(last_four)
   finding = only(search_log(markers, "410894752482435"))
   expect (finding.start, finding.end) == (0, 15) and not finding.is_complete()
   expect "{finding}".contains("15 of 16 characters")
@@ -118,8 +118,7 @@ test "the digits of an escape only lengthen a piece that's then reported with no
 }
 
 test "a long piece counts in full after a % or a backslash" {
-  var markers = Markers("seed")
-  expect markers.card_number("card", Policy { allow_last: 4 }) == "4108947524824351"
+  markers = with_card(last_four)
   (log, shown, start, end) = each(
     ("LIKE '%7524824351%'", 10, 7, 17),
     ("LIKE '%47524824351%'", 11, 7, 18),
