@@ -24,6 +24,15 @@ pub fn plant(edit markers: Markers, kind: Kind, policy: Policy = Policy {}) -> T
 
 pub fn one_of(kinds: [Kind], edit rng: Rng) -> Kind { kinds[rng.below(kinds.size)] }
 
+// How many characters show, or may show, at one end of a value.
+pub type Count = Int where 0 <= it <= 6
+
+// It's just the size of what it hides about half the time.
+pub fn some_mask(hidden: Int, edit rng: Rng) -> Text {
+  symbol = ["*", "x", "X", "#", ".", "•"][rng.below(6)]
+  symbol.repeat(if rng.chance(0.5) { hidden } else { 3 + rng.below(8) })
+}
+
 // Cuts some bytes anywhere. Some of the parts may be empty.
 pub fn cut(bytes: [u8], edit rng: Rng) -> List<List<u8>> {
   longest = [1, 3, 40][rng.below(3)]

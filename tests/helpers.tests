@@ -40,6 +40,12 @@ pub fn counts_escape(markers: Markers, finding: Finding, from: Int, stack: [Enco
     and not search_log(markers, piece, 0).is_empty()
 }
 
+// Whether a text is a whole value. Only a card number can be in groups.
+pub fn is_written_as(value: Str, text: [u8]) -> Bool {
+  is_card = value.bytes.all(byte => byte.is_digit())
+  text.filter(byte => not is_card or byte is not ' ' | '\t' | '-' | '+') == value.bytes
+}
+
 pub fn only(findings: [Finding]) -> Finding {
   [finding] = findings else panic("there are {findings.size} findings, and not one")
   finding
