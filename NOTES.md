@@ -1,6 +1,9 @@
 # Notes
 
-There are no open questions about the spec.
+## Open questions about the spec
+- **Should an escape's digit count as a value's start when the masks then fit?** Today
+  `%24*******24824351` is reported as 9 digits, though the first is the end of `%24`. Rule 9 and the
+  rule about escapes' digits both suggest 8.
 
 ## Rules that must always hold
 1. If my whole secret reached a destination, as written or in a framing's joined payloads, under any

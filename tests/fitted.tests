@@ -1,6 +1,6 @@
 // Values whose masks are each just the size of what they hide.
 
-import canary { Markers, Policy }
+import canary { Markers, Policy, Span }
 import random { Rng }
 import ./encoding_model { Stack, hide_evenly }
 import ./framing_model { frame, lines }
@@ -30,6 +30,13 @@ test "a full stop doesn't hide a group from a card's middle" {
   markers = with_card(last_four)
   expect places(markers, "**** 9475 **** ****.") == [("****9475********", 5, 9)]
   expect places(markers, each("**** **** **** 4351.", "*** 9475 ***")).is_empty()
+}
+
+test "one piece from the middle needs two more digits before just three stars" {
+  markers = with_card(last_four)
+  expect places(markers, "*********4824***").is_empty()
+  expect places(markers, "*******524824***") == [("*******524824***", 7, 13)]
+  expect places(markers, "********2482****") == [("********2482****", 8, 12)]
 }
 
 test "a full stop doesn't hide the start of a card in a fixed-width record" {
@@ -75,6 +82,16 @@ test "masks that fit across a framing win over a guess that shows as much" {
   _ = markers.card_number("card")
   finding = only(search_framed(markers, "INFO 4***1***6***7*\nINFO **\n", [[lines]]))
   expect finding.visible == "4***1***6***7***"
+}
+
+// From 17 markers on, they're looked up in tables.
+test "masks that fit across records are one finding, however many markers there are" {
+  var markers = with_card(strict)
+  for number in 0..each(0, 15, 16, 100) { _ = markers.password("p{number}") }
+
+  finding = only(search_framed(markers, "INFO 4*** 9**\nINFO * 2*** 4***.\n", [[lines]]))
+  expect finding.visible == "4***9***2***4***"
+  expect finding.spans == [Span { start: 5, end: 13 }, Span { start: 19, end: 27 }]
 }
 
 // A planted value, the size of its prefix, and how much of the rest has to show among masks.

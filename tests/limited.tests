@@ -41,6 +41,13 @@ test "a limit keeps the early findings, and a check's text still counts every le
   ]
 }
 
+test "only the count of leaks has commas in a check's text" {
+  expect "{failure(log("{card}\n".repeat(1002)), 1)}".lines() == [
+    "found 1,002 leaks:",
+    "  card reached log, line 1, bytes 0..16, as plain text: all 16 characters ({card}), and 1001 more",
+  ]
+}
+
 test "a limit changes nothing until there are more findings than it" {
   output = log("{card}\n".repeat(5))
   all = with_card_and_password().search(output)
