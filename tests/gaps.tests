@@ -69,7 +69,7 @@ test "escapes in tiny chunks can give one leak twice" {
   expect findings.map(it => (it.shown, it.start, it.end)) == [(16, 0, 126), (16, 3, 126)]
 }
 
-// The first 4 is the end of %24. A long run of the test of a digit beside a piece can meet this.
+// The first 4 is the end of %24.
 test "an escape's digit is counted as a value's start, if the masks then fit and enough shows" {
   markers = with_card(last_four)
   expect places(markers, "%24*******24824351") == [("4*******24824351", 2, 18)]
