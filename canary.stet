@@ -2,6 +2,7 @@
 
 pub module
 
+import ./core/chunk_sizes
 import ./core/encoding
 import ./core/finding
 import ./core/forms
@@ -13,7 +14,6 @@ import ./core/output
 import ./core/reading
 import ./core/scan { Scanner }
 import ./core/search
-import ./core/sizes
 import ./core/span
 import ./core/values { Shape }
 
@@ -156,11 +156,15 @@ pub fn Markers.search(
   // A framing never hides what's found without it, unless that's a part which needs the size of a
   // declared chunk. Otherwise, only a limit that's exceeded leaves it out.
   claim every destination, stream in output.streams_of(written) {
-    is_size = sizes.digits_in(stream.bytes, output.stacks_of(written, destination))
-    without = search.find_leaks(Scanner(@planted), sizes.blank_out(stream.bytes, is_size), depth)
-    every plain in search.find_leaks(Scanner(@planted), stream.bytes, depth) {
+    is_chunk_size = chunk_sizes.digits_in(stream.bytes, output.stacks_of(written, destination))
+    without = search.find_sightings(
+      Scanner(@planted),
+      chunk_sizes.blank_out(stream.bytes, is_chunk_size),
+      depth,
+    )
+    every plain in search.find_sightings(Scanner(@planted), stream.bytes, depth) {
       finding.take_in(result, plain, @planted, destination)
-        or sizes.needs_size(plain, @planted, is_size, without)
+        or chunk_sizes.needs_chunk_size(plain, @planted, is_chunk_size, without)
         or (limit is some(most)
           and @planted.get(plain.marker) is some(planted)
           and Group { marker: planted.name, destination }.count_in(all) > most)
@@ -234,11 +238,15 @@ fn Markers.find_all(self, written: Output, depth: Size) -> List<Finding> {
   }
 
   claim every destination, stream in output.streams_of(written) {
-    is_size = sizes.digits_in(stream.bytes, output.stacks_of(written, destination))
-    without = search.find_leaks(Scanner(@planted), sizes.blank_out(stream.bytes, is_size), depth)
-    every plain in search.find_leaks(Scanner(@planted), stream.bytes, depth) {
+    is_chunk_size = chunk_sizes.digits_in(stream.bytes, output.stacks_of(written, destination))
+    without = search.find_sightings(
+      Scanner(@planted),
+      chunk_sizes.blank_out(stream.bytes, is_chunk_size),
+      depth,
+    )
+    every plain in search.find_sightings(Scanner(@planted), stream.bytes, depth) {
       finding.take_in(result, plain, @planted, destination)
-        or sizes.needs_size(plain, @planted, is_size, without)
+        or chunk_sizes.needs_chunk_size(plain, @planted, is_chunk_size, without)
     }
   }
 
@@ -248,7 +256,7 @@ fn Markers.find_all(self, written: Output, depth: Size) -> List<Finding> {
   var findings = List<Finding>()
   for destination, stream in output.streams_of(written) {
     stacks = output.stacks_of(written, destination)
-    readings = reading.find_leaks(scanner, stream.bytes, stacks, depth)
+    readings = reading.find_readings(scanner, stream.bytes, stacks, depth)
     described = finding.describe(readings, @planted, destination, stream)
     prove every index, found in described { @is_true(found, written, depth) } by {
       finding.report_is_true(found, readings[index], stream, @planted, depth)
@@ -265,8 +273,8 @@ fn Markers.find_unframed(self, written: Output, depth: Size) -> List<Finding> {
   scanner = Scanner(@planted)
   var findings = List<Finding>()
   for destination, stream in output.streams_of(written) {
-    is_size = sizes.digits_in(stream.bytes, output.stacks_of(written, destination))
-    readings = reading.read_as_written(scanner, stream.bytes, is_size, depth)
+    is_chunk_size = chunk_sizes.digits_in(stream.bytes, output.stacks_of(written, destination))
+    readings = reading.read_as_written(scanner, stream.bytes, is_chunk_size, depth)
     findings.append(finding.describe(readings, @planted, destination, stream))
   }
 

@@ -10,11 +10,11 @@ test "text is allowed just if one of the markers allows it" (seed: u64) {
     Marker.new("token", shape.draw(edit rng), shape, policy)
   })
 
-  fragments = Allowed(markers, has_parts: true)
+  allowed = Allowed(markers, has_parts: true)
   for from in 0..30 {
     for to in from + 1..=30 {
       text = markers[0].value.bytes[from..to]
-      expect fragments.has(text) == markers.any(it => it.allows(text))
+      expect allowed.has(text) == markers.any(it => it.allows(text))
     }
   }
 }

@@ -26,10 +26,10 @@ fn Scanner.fit(self, layer: Layer, edit seen: Numbers, first: Int, start: Start)
   if before.mask_size < start.from or before.is_past_point { return none }
   if runs is [run] and seen.is_in_number(layer, run, start.marker) { return none }
 
-  frame = frame_of(runs, closing, end)
+  enclosure = enclosure_of(runs, closing, end)
   Fit {
     found: Sighting { marker: start.marker, runs, is_in_place: true },
-    is_leak: frame is :closed or judge.is_leak(runs, frame, marker, @allowed),
+    is_leak: enclosure is :closed or judge.is_leak(runs, enclosure, marker, @allowed),
     is_set_off_before: before.mask_since_blank == start.from,
     is_set_off_after: end is :blank,
   }
@@ -60,7 +60,7 @@ fn read_in_place(layer: Layer, first: Int, marker: Marker, from: Int) -> (List<R
   (runs, none)
 }
 
-fn frame_of(runs: [Run], closing: Mask?, end: mask.End) -> Frame {
+fn enclosure_of(runs: [Run], closing: Mask?, end: mask.End) -> Enclosure {
   last = closing else return :closed
 
   // One piece from the middle has only this mask to fix its place, as in `ending_of`.

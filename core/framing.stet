@@ -89,7 +89,7 @@ fn chunk_payloads(bytes: [u8]) -> List<Span> {
 }
 
 // The offsets of the digits of each chunk's size.
-pub fn size_digits(bytes: [u8]) -> List<Size> {
+pub fn chunk_size_digits(bytes: [u8]) -> List<Size> {
   var offsets = List<Size>()
   for payload in chunk_payloads(bytes) {
     add_digits(edit offsets, bytes, (bytes[..payload.start - 1].find_last('\n') else -1) + 1)

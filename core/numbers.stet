@@ -34,25 +34,21 @@ pub fn Numbers.bounds(
   layer: Layer,
   runs: [Run],
   index: Int,
-  fragments: Allowed,
+  marker: Marker,
+  allowed: Allowed,
 ) -> (Int, Int)? {
-  proved require runs.size >= 1 and 0 <= index < fragments.markers.size
-  proved require every run in runs {
-    0 <= run.from < run.to <= fragments.markers[index].value.size
-  }
+  proved require runs.size >= 1
+  proved require every run in runs { 0 <= run.from < run.to <= marker.value.size }
 
-  claim if runs is [run] and run.from == 0 and run.to == fragments.markers[index].value.size {
-    result == (1, 1)
-  }
+  claim if runs is [run] and run.from == 0 and run.to == marker.value.size { result == (1, 1) }
 
-  marker = fragments.markers[index]
   is_parted = List.filled_by(runs.size - 1, at => not are_joined(layer, runs[at], runs[at + 1]))
   head_size = first_piece_size(layer, runs)
   tail_start = (is_parted.find_last(true) else -1) + 1
 
   var least = 1, most = runs.size
   if @is_stray_tail(layer, runs, tail_start)
-      and not judge.is_leak(runs[tail_start..], :open, marker, fragments) {
+      and not judge.is_leak(runs[tail_start..], :open, marker, allowed) {
     most = tail_start
   }
 
@@ -60,7 +56,7 @@ pub fn Numbers.bounds(
   after = mask_after(layer, runs[head_size - 1], marker.value.size)
   if (@pieces.has(head)
         or (after is not none and @around.before(layer, runs[0].first).is_in_number))
-      and not judge.is_leak(runs[..head_size], :open, marker, fragments) {
+      and not judge.is_leak(runs[..head_size], :open, marker, allowed) {
     @pieces.add(head)
     least = try least_that_fit(layer, try after, runs, head_size, head_size < most, marker)
   }

@@ -31,10 +31,10 @@ test "in any tangle of framings, no leak is hidden and no part is reported again
     [:dump],
   ]
   log = tangle(seed)
-  readings = find_leaks(Scanner(markers), log, stacks, 0)
+  readings = find_readings(Scanner(markers), log, stacks, 0)
   expect readings.map(it => it.found.first()).is_sorted()
 
-  for plain in search.find_leaks(Scanner(markers), log, 0) {
+  for plain in search.find_sightings(Scanner(markers), log, 0) {
     expect readings.any(it => {
       it.found.shown() >= plain.shown()
         and it.found.first() <= plain.first()

@@ -6,7 +6,7 @@ import ./allowed { Allowed }
 import ./chars
 import ./decode { Sieve }
 import ./forms
-import ./judge { Frame }
+import ./judge { Enclosure }
 import ./layer { Layer, dead_end, join, skips_to }
 import ./marker { Marker }
 import ./mask { Mask, read_mask }
@@ -153,8 +153,8 @@ fn Scanner.follow(
 
     // A character or two after a mask, with nothing to close them, are likely some other word's.
     if ending is not :open or run.size() >= marker.telling_size {
-      frame = if has_start { ending } else { :open }
-      if judge.is_leak(runs, frame, marker, @allowed) { leaks.push(runs.size) }
+      enclosure = if has_start { ending } else { :open }
+      if judge.is_leak(runs, enclosure, marker, @allowed) { leaks.push(runs.size) }
     }
 
     run = resume(layer, after else break, marker, run.to) else break
@@ -176,7 +176,7 @@ fn Scanner.follow(
     return none
   }
 
-  (least, most) = try seen.bounds(layer, runs, start.marker, @allowed)
+  (least, most) = try seen.bounds(layer, runs, start.marker, marker, @allowed)
   runs.truncate(try leaks.last_where(count => least <= count <= most))
   Sighting { marker: start.marker, runs, is_in_place: are_in_place(layer, runs, marker) }
 }
@@ -226,8 +226,8 @@ fn mask_after(layer: Layer, run: Run, marker: Marker) -> Mask? {
   Mask { ..after, is_point: neighbors.has_point_after(layer, run.last) }
 }
 
-// The frame of some runs whose start is closed, given the last of them and the mask after it.
-fn ending_of(start: Start, run: Run, after: Mask?, marker: Marker) -> Frame {
+// The enclosure of some runs whose start is closed, given the last of them and the mask after it.
+fn ending_of(start: Start, run: Run, after: Mask?, marker: Marker) -> Enclosure {
   hidden = marker.value.size - run.to
   if hidden == 0 { return :closed }
 

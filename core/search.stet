@@ -11,7 +11,7 @@ import ./scan { Scanner }
 import ./sighting { Sighting, show_at_least }
 
 // In the sightings that this returns, the places are offsets in `bytes`, and are in order.
-pub fn find_leaks(
+pub fn find_sightings(
   scanner: Scanner,
   bytes: [u8],
   depth: Size,
@@ -36,7 +36,7 @@ pub fn find_leaks(
     start = end
   }
 
-  sighting.one_for_each_leak(sightings)
+  sighting.best_views(sightings)
 }
 
 // A layer takes many times the memory of its text, so the output is searched a block at a time.

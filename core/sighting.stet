@@ -127,7 +127,7 @@ pub fn Sighting.relocate(edit self, start_of: fn(Int) -> Int, end_of: fn(Int) ->
 }
 
 // One leak can be seen in several layers. This keeps the best view of each, in order of place.
-pub fn one_for_each_leak(take sightings: List<Sighting>) -> List<Sighting> {
+pub fn best_views(take sightings: List<Sighting>) -> List<Sighting> {
   claim every found in result { (old sightings).has(found) }
   claim lose_nothing(result, old sightings)
 

@@ -13,43 +13,43 @@ pub fn digits_in(bytes: [u8], stacks: [List<Framing>]) -> List<Bool> {
   claim result.size == bytes.size
   claim if result.has(true) { stacks.any(framings => framings.has(:chunks)) }
 
-  var is_size = List.filled(bytes.size, false)
+  var is_chunk_size = List.filled(bytes.size, false)
   for framings in stacks {
     for level, it in framings {
       if it is not :chunks { continue }
-      for at in digits_under(bytes, framings[..level]) { is_size[at] = true }
+      for at in digits_under(bytes, framings[..level]) { is_chunk_size[at] = true }
     }
   }
 
-  is_size
+  is_chunk_size
 }
 
 // The offsets of those digits, for the chunks that are inside some other framings.
 fn digits_under(bytes: [u8], outer: [Framing]) -> List<Size> {
-  if outer.is_empty() { return framing.size_digits(bytes) }
+  if outer.is_empty() { return framing.chunk_size_digits(bytes) }
 
   payloads = joined.join(bytes, outer)
-  framing.size_digits(payloads.bytes).map(at => payloads.origins[at])
+  framing.chunk_size_digits(payloads.bytes).map(at => payloads.origins[at])
 }
 
 // A size begins its line, so a line break in its place joins or parts nothing, and keeps the
 // offsets.
-pub fn blank_out(text: [u8], is_size: [Bool]) -> List<u8> {
-  List.filled_by(text.size, at => if is_size[at] { '\n' } else { text[at] })
+pub fn blank_out(text: [u8], is_chunk_size: [Bool]) -> List<u8> {
+  List.filled_by(text.size, at => if is_chunk_size[at] { '\n' } else { text[at] })
 }
 
 // Whether a sighting is a part that's encoded or takes in a size's digit, and overlaps no leak of
 // its marker that's found without the sizes.
-pub spec fn needs_size(
+pub spec fn needs_chunk_size(
   part: Sighting,
   markers: [Marker],
-  is_size: [Bool],
+  is_chunk_size: [Bool],
   without_sizes: [Sighting],
 ) -> Bool {
   markers.get(part.marker) is some(planted)
     and part.runs.sum(run => run.to - run.from) < planted.value.size
-    and (any at in 0..is_size.size {
-      is_size[at] and (takes_in(part, at) or part.encodings.size > 0)
+    and (any at in 0..is_chunk_size.size {
+      is_chunk_size[at] and (takes_in(part, at) or part.encodings.size > 0)
     })
     and not overlaps_any(part, without_sizes)
 }
@@ -65,7 +65,12 @@ pub spec fn takes_in(found: Sighting, at: Int) -> Bool {
 }
 
 // Searches a text, some of whose bytes are those of sizes.
-pub fn find_leaks(scanner: Scanner, text: [u8], is_size: [Bool], depth: Size) -> List<Sighting> {
+pub fn search_discounting_sizes(
+  scanner: Scanner,
+  text: [u8],
+  is_chunk_size: [Bool],
+  depth: Size,
+) -> List<Sighting> {
   claim every found in result { found.shows_secret(scanner.markers) }
   claim every found in result { found.is_in_output(text, scanner.markers, depth) }
   claim every index, marker in scanner.markers {
@@ -75,34 +80,37 @@ pub fn find_leaks(scanner: Scanner, text: [u8], is_size: [Bool], depth: Size) ->
   }
 
   // It leaves out just the parts that need a size.
-  claim every plain in search.find_leaks(scanner, text, depth) {
-    result.has(plain) != needs_size(
+  claim every plain in search.find_sightings(scanner, text, depth) {
+    result.has(plain) != needs_chunk_size(
       plain,
       scanner.markers,
-      is_size,
-      search.find_leaks(scanner, blank_out(text, is_size), depth),
+      is_chunk_size,
+      search.find_sightings(scanner, blank_out(text, is_chunk_size), depth),
     )
   }
 
-  sightings = search.find_leaks(scanner, text, depth)
-  if not is_size.has(true) { return sightings }
-  if not sightings.any(it => may_need_size(it, scanner.markers, is_size)) { return sightings }
+  sightings = search.find_sightings(scanner, text, depth)
+  if not is_chunk_size.has(true) { return sightings }
+  if not sightings.any(it => may_need_chunk_size(it, scanner.markers, is_chunk_size)) {
+    return sightings
+  }
 
-  without_sizes = search.find_leaks(scanner, blank_out(text, is_size), depth)
+  without_sizes = search.find_sightings(scanner, blank_out(text, is_chunk_size), depth)
   leaked = places_of(without_sizes)
 
   var kept = List<Sighting>()
   for done, found in sightings {
     invariant every it in kept {
-      sightings.has(it) and not needs_size(it, scanner.markers, is_size, without_sizes)
+      sightings.has(it) and not needs_chunk_size(it, scanner.markers, is_chunk_size, without_sizes)
     }
 
     invariant every it in sightings[..done] {
-      kept.has(it) or needs_size(it, scanner.markers, is_size, without_sizes)
+      kept.has(it) or needs_chunk_size(it, scanner.markers, is_chunk_size, without_sizes)
     }
 
-    is_leak = not may_need_size(found, scanner.markers, is_size) or is_among(found, leaked)
-    prove is_leak != needs_size(found, scanner.markers, is_size, without_sizes)
+    is_leak =
+      not may_need_chunk_size(found, scanner.markers, is_chunk_size) or is_among(found, leaked)
+    prove is_leak != needs_chunk_size(found, scanner.markers, is_chunk_size, without_sizes)
     if is_leak { kept.push(found) }
   }
 
@@ -110,9 +118,9 @@ pub fn find_leaks(scanner: Scanner, text: [u8], is_size: [Bool], depth: Size) ->
 }
 
 // Under an encoding, a size can also make part of a mask, which may lie outside the sighting.
-fn may_need_size(found: Sighting, markers: [Marker], is_size: [Bool]) -> Bool {
+fn may_need_chunk_size(found: Sighting, markers: [Marker], is_chunk_size: [Bool]) -> Bool {
   found.shown() < markers[found.marker].value.size
-    and (not found.encodings.is_empty() or is_size[found.first()..found.last() + 1].has(true))
+    and (not found.encodings.is_empty() or is_chunk_size[found.first()..found.last() + 1].has(true))
 }
 
 // An offset that a sighting of some marker takes in.
