@@ -46,7 +46,7 @@ fn read_in_place(layer: Layer, first: Int, marker: Marker, from: Int) -> (List<R
   if run.size() == marker.value.size { return none }  // Nothing is masked.
 
   while run.to < marker.value.size {
-    if neighbors.has_point_after(layer, run.last) { return none }
+    if mask.has_point_after(layer, run.last) { return none }
 
     rest = marker.value.bytes[run.to..]
     after = try mask.read_over(layer, mask.next_after(layer, run.last), rest)
@@ -66,7 +66,7 @@ fn enclosure_of(runs: [Run], closing: Mask?, end: mask.End) -> Enclosure {
   // One piece from the middle has only this mask to fix its place, as in `ending_of`.
   is_vague = last.size == mask.least_clear_size or end is :more_of_mask
   if runs is [run] and run.from > 0 and is_vague { return :adrift }
-  if last.is_dots { :trails_off } else { :closed }
+  if last.is_all_dots() { :trails_off } else { :closed }
 }
 
 // Whether a sighting only differs by a wrong guess, or by a character or two of the next word.

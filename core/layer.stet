@@ -91,6 +91,11 @@ pub fn Layer.is_empty(self) -> Bool { @nodes.size == 1 }
 
 pub fn Layer.byte(self, at: Int) -> u8 { @nodes[at].byte }
 
+// An escape's digits aren't part of a number.
+pub fn Layer.is_digit(self, at: Int) -> Bool {
+  @byte(at).is_digit() and not @nodes[at].is_inside_escape()
+}
+
 pub fn Layer.next(self, at: Int) -> Int {
   step = @nodes[at].step
   if step == 0 { dead_end } else { at + step }

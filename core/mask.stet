@@ -6,23 +6,26 @@ import ./layer { Layer }
 // A shorter run is more likely to be punctuation, or the x of a word.
 pub const least_clear_size = 3
 
+pub type Kind =
+  | point  // One dot between two digits, which hides nothing.
+  | dot    // Any other dot by itself, which hides one character or none.
+  | dots
+  | other
+
 // `size` counts the mask's characters, `last` is its last node, and `next` is the node after that
 // and any separators.
-pub data Mask {
-  size: Int,
-  is_dots: Bool,
-  last: Int,
-  next: Int,
+pub data Mask { size: Int, kind: Kind, last: Int, next: Int }
 
-  // One dot between two digits hides nothing, though a value may go on past it.
-  is_point: Bool = false,
-}
+pub fn Mask.is_all_dots(self) -> Bool { @kind is not :other }
+
+// Whether it's only a dot that was put into a piece, as in 4108.9475.
+pub fn Mask.joins(self, hidden: Int) -> Bool { hidden == 0 and @kind is :point | :dot }
 
 // Whether this can be taken to stand for `hidden` characters.
 pub fn Mask.can_hide(self, hidden: Int) -> Bool { @size >= least_clear_size or @fits(hidden) }
 
 // Whether it has one character for each of those.
-pub fn Mask.fits(self, hidden: Int) -> Bool { @size == hidden and not @is_point }
+pub fn Mask.fits(self, hidden: Int) -> Bool { @size == hidden and @kind is not :point }
 
 // Whether it has one for each, and then a full stop.
 pub fn Mask.fits_before_stop(self, layer: Layer, hidden: Int) -> Bool {
@@ -41,6 +44,18 @@ pub fn read_mask(layer: Layer, at: Int, enough: Int) -> Mask? {
   mask
 }
 
+// The same, for the mask after a piece's last node.
+pub fn read_after(layer: Layer, last: Int, enough: Int) -> Mask? {
+  mask = try read_mask(layer, next_after(layer, last), enough)
+  if has_point_after(layer, last) { Mask { ..mask, kind: :point } } else { mask }
+}
+
+// Whether a node is the first of two digits that have just one dot between them.
+pub fn has_point_after(layer: Layer, at: Int) -> Bool {
+  dot = layer.next(at)
+  layer.is_digit(at) and layer.byte(dot) == '.' and layer.is_digit(layer.next(dot))
+}
+
 // Reads a mask that stands for the start of some text, one for one. It stops at a separator that's
 // the text's own, such as the - of a prefix, and then that's its `next`.
 pub fn read_over(layer: Layer, at: Int, text: [u8]) -> Mask? {
@@ -55,7 +70,8 @@ pub fn read_over(layer: Layer, at: Int, text: [u8]) -> Mask? {
 }
 
 fn Mask.then(self, symbol: Mask) -> Mask {
-  Mask { ..symbol, size: @size + symbol.size, is_dots: @is_dots and symbol.is_dots }
+  kind: Kind = if @is_all_dots() and symbol.is_all_dots() { :dots } else { :other }
+  Mask { ..symbol, size: @size + symbol.size, kind }
 }
 
 // What comes after a masked value, and any full stop.
@@ -84,7 +100,8 @@ pub fn end_of_value(layer: Layer, last_shown: Int, closing: Mask?) -> End? {
 fn read_symbol(layer: Layer, at: Int) -> Mask? {
   byte = layer.byte(at)
   if chars.mask_chars.has(byte) {
-    return Mask { size: 1, is_dots: byte == '.', last: at, next: next_after(layer, at) }
+    kind: Kind = if byte == '.' { :dot } else { :other }
+    return Mask { size: 1, kind, last: at, next: next_after(layer, at) }
   }
 
   if byte != chars.ellipsis[0] { return none }
@@ -92,9 +109,9 @@ fn read_symbol(layer: Layer, at: Int) -> Mask? {
   third = layer.next(second)
   symbol = [byte, layer.byte(second), layer.byte(third)]
   if symbol[..] == chars.ellipsis.bytes {
-    Mask { size: 3, is_dots: true, last: third, next: next_after(layer, third) }
+    Mask { size: 3, kind: :dots, last: third, next: next_after(layer, third) }
   } else if chars.bullets.bytes.chunks(3).has(symbol[..]) {
-    Mask { size: 1, is_dots: false, last: third, next: next_after(layer, third) }
+    Mask { size: 1, kind: :other, last: third, next: next_after(layer, third) }
   } else {
     none
   }

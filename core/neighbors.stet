@@ -1,23 +1,13 @@
 // Says what stands beside a node, so that a number can be read whole.
 
 import ./chars
-import ./layer { Layer, Node }
+import ./layer { Layer }
 import ./mask
 
 // Whether a node is a digit that has another after it, directly or past one dot.
 pub fn has_digit_after(layer: Layer, at: Int) -> Bool {
-  (is_digit(layer.nodes[at]) and is_digit(layer.nodes[layer.next(at)]))
-    or has_point_after(layer, at)
+  (layer.is_digit(at) and layer.is_digit(layer.next(at))) or mask.has_point_after(layer, at)
 }
-
-// Whether a node is the first of two digits that have just one dot between them.
-pub fn has_point_after(layer: Layer, at: Int) -> Bool {
-  dot = layer.next(at)
-  is_digit(layer.nodes[at]) and layer.byte(dot) == '.' and is_digit(layer.nodes[layer.next(dot)])
-}
-
-// An escape's digits aren't part of a number.
-fn is_digit(node: Node) -> Bool { node.byte.is_digit() and not node.is_inside_escape() }
 
 // What comes just before a node, in any of the readings that lead to it.
 pub data Before {
@@ -53,7 +43,7 @@ pub fn Neighbors.before(edit self, layer: Layer, at: Int) -> Before {
 fn look_back(layer: Layer) -> List<Before> {
   var behind = List.filled(layer.nodes.size, Before {})
   for at in 1..layer.nodes.size {
-    if has_point_after(layer, at) {
+    if mask.has_point_after(layer, at) {
       behind[layer.next(layer.next(at))] = Before { is_in_number: true, is_past_point: true }
     } else if has_digit_after(layer, at) {
       behind[layer.next(at)].is_in_number = true

@@ -53,7 +53,7 @@ pub fn Numbers.bounds(
   }
 
   head = Ending { marker: index, last: runs[head_size - 1].last }
-  after = mask_after(layer, runs[head_size - 1], marker.value.size)
+  after = mask.read_after(layer, head.last, marker.value.size)
   if (@pieces.has(head)
         or (after is not none and @around.before(layer, runs[0].first).is_in_number))
       and not judge.is_leak(runs[..head_size], :open, marker, allowed) {
@@ -80,11 +80,7 @@ pub fn first_piece_size(layer: Layer, runs: [Run]) -> Int {
 }
 
 fn are_joined(layer: Layer, run: Run, next: Run) -> Bool {
-  run.to == next.from and mask_after(layer, run, 2) is some(it) and it.is_dots and it.size == 1
-}
-
-fn mask_after(layer: Layer, run: Run, enough: Int) -> Mask? {
-  mask.read_mask(layer, mask.next_after(layer, run.last), enough)
+  mask.read_after(layer, run.last, 2) is some(it) and it.joins(next.from - run.to)
 }
 
 // Whether the last piece goes on into a number, and its mask isn't the size of what it hides.

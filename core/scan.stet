@@ -222,8 +222,7 @@ fn read_run(layer: Layer, first: Int, marker: Marker, from: Int) -> Run {
 // Only a mask of up to twice the value's size is crossed, so a long rule of stars is read quickly.
 fn mask_after(layer: Layer, run: Run, marker: Marker) -> Mask? {
   if run.to == marker.value.size { return none }
-  after = try read_mask(layer, mask.next_after(layer, run.last), 2 * marker.value.size)
-  Mask { ..after, is_point: neighbors.has_point_after(layer, run.last) }
+  mask.read_after(layer, run.last, 2 * marker.value.size)
 }
 
 // The enclosure of some runs whose start is closed, given the last of them and the mask after it.
@@ -236,7 +235,7 @@ fn ending_of(start: Start, run: Run, after: Mask?, marker: Marker) -> Enclosure 
 
   // The shortest mask fits by accident too often to fix a piece's place.
   is_placed = start.from == 0 or (closing.fits(hidden) and hidden != mask.least_clear_size)
-  if not is_placed { :adrift } else if closing.is_dots { :trails_off } else { :closed }
+  if not is_placed { :adrift } else if closing.is_all_dots() { :trails_off } else { :closed }
 }
 
 // The longest run after a mask. One that isn't just where the mask's size puts it has to end the
