@@ -1,72 +1,38 @@
-// Reads a value whose masks each have one character for each that they hide.
+// Judges a value whose masks each have one character for each that they hide.
 //
-// `follow` has to guess where a piece belongs, since a mask may be of any size, and a short piece
-// is often in several places. If the masks and the pieces make up the whole value, that settles it.
+// A mask may be of any size, and a short piece is often in several places, so where a piece belongs
+// is mostly a guess. If the masks and the pieces make up the whole value, that settles it.
 
 part of scan
 
 // Such a value. It's set off on a side if a blank parts it from the text there.
 data Fit { found: Sighting, is_leak: Bool, is_set_off_before: Bool, is_set_off_after: Bool }
 
-// The fit that has its first piece at a node, if it shows enough to be told from chance.
-fn Scanner.fit(self, layer: Layer, edit seen: Numbers, first: Int, start: Start) -> Fit? {
-  proved require 0 <= first < layer.nodes.size and start.is_at(layer.byte(first), @markers)
-  claim if result is some(it) { is_true(it.found, layer, @markers) }
+// The fit that a trail is, if it's placed by size and shows enough to be told from chance.
+fn Scanner.judge_fit(self, sized: Trail, edit seen: Numbers) -> Fit? {
+  (runs, first) = (sized.runs[..], sized.runs[0])
+  if first.size() == sized.marker.value.size or not sized.fits_to_end() { return none }
 
-  marker = @markers[start.marker]
-  (runs, closing) = try read_in_place(layer, first, marker, start.from)
-  end = try mask.end_of_value(layer, runs[runs.size - 1].last, closing)
-  has_start = not layer.nodes[first].is_inside_escape() or outruns_escape(runs[0], marker)
-  if not judge.is_leak(runs, if has_start { :closed } else { :open }, marker, @allowed) {
-    return none
-  }
+  end = try sized.end()
+  enclosure = sized.enclosure(runs.size, :by_size)
+  is_leak = judge.is_leak(runs, enclosure, sized.marker, @allowed)
 
-  // A number's end may have to share its mask with another piece, which `follow` works out.
-  before = seen.before(layer, first)
-  if before.mask_size < start.from or before.is_past_point { return none }
-  if runs is [run] and seen.is_in_number(layer, run, start.marker) { return none }
+  // One that only falls short by how it ends can still overrule a wrong guess.
+  is_nearly_leak =
+    enclosure is :adrift | :trails_off and judge.is_leak(runs, :closed, sized.marker, @allowed)
+  if not is_leak and not is_nearly_leak { return none }
 
-  enclosure = enclosure_of(runs, closing, end)
+  // A number's end may have to share its mask with another piece, which is left to the guess.
+  before = seen.before(sized.layer, first.first)
+  if before.mask_size < first.from or before.is_past_point { return none }
+  if runs.size == 1 and seen.is_in_number(sized.layer, first, sized.index) { return none }
+
   Fit {
-    found: Sighting { marker: start.marker, runs, is_in_place: true },
-    is_leak: enclosure is :closed or judge.is_leak(runs, enclosure, marker, @allowed),
-    is_set_off_before: before.mask_since_blank == start.from,
+    found: sized.sighting(runs.size),
+    is_leak,
+    is_set_off_before: before.mask_since_blank == first.from,
     is_set_off_after: end is :blank,
   }
-}
-
-// Reads from a piece to the value's end, and returns the pieces and any mask after the last.
-fn read_in_place(layer: Layer, first: Int, marker: Marker, from: Int) -> (List<Run>, Mask?)? {
-  proved require 0 <= first < layer.nodes.size and marker.value.get(from) == layer.byte(first)
-  claim if result is some((runs, _)) {
-    sighting.are_in_order(runs) and every it in runs { it.is_plain_in(layer, marker) }
-  }
-
-  var runs = List<Run>(), run = read_run(layer, first, marker, from)
-  if run.size() == marker.value.size { return none }  // Nothing is masked.
-
-  while run.to < marker.value.size {
-    if mask.has_point_after(layer, run.last) { return none }
-
-    rest = marker.value.bytes[run.to..]
-    after = try mask.read_over(layer, mask.next_after(layer, run.last), rest)
-    runs.push(run)
-    if after.size == rest.size { return (runs, after) }
-    if rest.get(after.size) != layer.byte(after.next) { return none }
-    run = read_run(layer, after.next, marker, run.to + after.size)
-  }
-
-  runs.push(run)
-  (runs, none)
-}
-
-fn enclosure_of(runs: [Run], closing: Mask?, end: mask.End) -> Enclosure {
-  last = closing else return :closed
-
-  // One piece from the middle has only this mask to fix its place, as in `ending_of`.
-  is_vague = last.size == mask.least_clear_size or end is :more_of_mask
-  if runs is [run] and run.from > 0 and is_vague { return :adrift }
-  if last.is_all_dots() { :trails_off } else { :closed }
 }
 
 // Whether a sighting only differs by a wrong guess, or by a character or two of the next word.

@@ -24,7 +24,10 @@ pub fn Mask.joins(self, hidden: Int) -> Bool { hidden == 0 and @kind is :point |
 // Whether this can be taken to stand for `hidden` characters.
 pub fn Mask.can_hide(self, hidden: Int) -> Bool { @size >= least_clear_size or @fits(hidden) }
 
-// Whether it has one character for each of those.
+// Whether a value can go on after it, with so many characters hidden.
+pub fn Mask.can_lead_on(self, hidden: Int) -> Bool { hidden == 0 or @can_hide(hidden) }
+
+// Whether it has one character for each that it hides.
 pub fn Mask.fits(self, hidden: Int) -> Bool { @size == hidden and @kind is not :point }
 
 // Whether it has one for each, and then a full stop.
@@ -56,10 +59,12 @@ pub fn has_point_after(layer: Layer, at: Int) -> Bool {
   layer.is_digit(at) and layer.byte(dot) == '.' and layer.is_digit(layer.next(dot))
 }
 
-// Reads a mask that stands for the start of some text, one for one. It stops at a separator that's
-// the text's own, such as the - of a prefix, and then that's its `next`.
-pub fn read_over(layer: Layer, at: Int, text: [u8]) -> Mask? {
-  var mask = try read_symbol(layer, at)
+// Reads a mask after a piece that stands for the start of some text, one for one. It stops at a
+// separator that's the text's own, such as the - of a prefix, and then that's its `next`.
+pub fn read_over(layer: Layer, last: Int, text: [u8]) -> Mask? {
+  if has_point_after(layer, last) { return none }
+
+  var mask = try read_symbol(layer, next_after(layer, last))
   while mask.size < text.size {
     next = layer.next(mask.last)
     if next != mask.next and layer.byte(next) == text[mask.size] { return Mask { ..mask, next } }
