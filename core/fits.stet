@@ -9,7 +9,7 @@ part of scan
 data Fit { found: Sighting, is_leak: Bool, is_set_off_before: Bool, is_set_off_after: Bool }
 
 // The fit that a trail is, if it's placed by size and shows enough to be told from chance.
-fn Scanner.judge_fit(self, sized: Trail, edit seen: Numbers) -> Fit? {
+fn Scanner.judge_fit(self, sized: Trail, edit around: Neighbors, strays: Strays) -> Fit? {
   (runs, first) = (sized.runs[..], sized.runs[0])
   if first.size() == sized.marker.value.size or not sized.fits_to_end() { return none }
 
@@ -23,9 +23,9 @@ fn Scanner.judge_fit(self, sized: Trail, edit seen: Numbers) -> Fit? {
   if not is_leak and not is_nearly_leak { return none }
 
   // A number's end may have to share its mask with another piece, which is left to the guess.
-  before = seen.before(sized.layer, first.first)
+  before = around.before(sized.layer, first.first)
   if before.mask_size < first.from or before.is_past_point { return none }
-  if runs.size == 1 and seen.is_in_number(sized.layer, first, sized.index) { return none }
+  if strays.is_in_number(sized, edit around) { return none }
 
   Fit {
     found: sized.sighting(runs.size),

@@ -10,7 +10,8 @@ import ./judge
 import ./layer { Layer, dead_end, join }
 import ./marker { Marker }
 import ./mask { Mask, read_mask }
-import ./numbers { Numbers }
+import ./neighbors { Neighbors }
+import ./numbers { Strays }
 import ./sighting { Run, Sighting }
 import ./starts { Start, Starts }
 import ./trail { Trail, gap_is_passed, place_of, run_end }
@@ -50,7 +51,8 @@ pub fn Scanner.scan(self, layer: Layer) -> List<Sighting> {
     plain_starts_whole(layer, marker)
   }
 
-  var sightings = List<Sighting>(), fits = List<Fit>(), seen = Numbers()
+  var sightings = List<Sighting>(), fits = List<Fit>()
+  var around = Neighbors(), strays = Strays()
   for at, node in layer.nodes {
     invariant are_true(sightings, fits, layer, @markers)
 
@@ -71,7 +73,7 @@ pub fn Scanner.scan(self, layer: Layer) -> List<Sighting> {
       // The loop below passes over separators, though a piece may begin with a prefix's own.
       may_fit = start.from == 0 or chars.separators.has(node.byte)
       if not start.may_go_on(following, may_fit) { continue }
-      @read(layer, edit sightings, edit fits, edit seen, at, start, false, may_fit)
+      @read(layer, edit sightings, edit fits, edit around, edit strays, at, start, false, may_fit)
     }
 
     if not mask.can_start(node.byte) { continue }
@@ -84,7 +86,17 @@ pub fn Scanner.scan(self, layer: Layer) -> List<Sighting> {
       invariant are_true(sightings, fits, layer, @markers)
 
       if not before.can_hide(start.from) or not start.may_go_on(after_first, true) { continue }
-      @read(layer, edit sightings, edit fits, edit seen, before.next, start, true, true)
+      @read(
+        layer,
+        edit sightings,
+        edit fits,
+        edit around,
+        edit strays,
+        before.next,
+        start,
+        true,
+        true,
+      )
     }
   }
 
@@ -103,7 +115,8 @@ fn Scanner.read(
   layer: Layer,
   edit sightings: List<Sighting>,
   edit fits: List<Fit>,
-  edit seen: Numbers,
+  edit around: Neighbors,
+  edit strays: Strays,
   first: Int,
   start: Start,
   is_after_mask: Bool,
@@ -116,21 +129,28 @@ fn Scanner.read(
   guess = Trail(layer, marker, start.marker, run, is_after_mask, :by_guess)
   if may_fit {
     fit = if guess.is_by_size() {
-      @judge_fit(guess, edit seen)
+      @judge_fit(guess, edit around, strays)
     } else {
-      @judge_fit(guess.by_size(), edit seen)
+      @judge_fit(guess.by_size(), edit around, strays)
     }
 
     if fit is some(it) { fits.push(it) }
   }
 
-  found = @judge_guess(guess, edit seen) else return
-  if is_after_mask and seen.before(layer, first).is_past_point { return }  // Then that was no mask.
+  found = @judge_guess(guess, edit around, edit strays) else return
+
+  // Then that was no mask.
+  if is_after_mask and around.before(layer, first).is_past_point { return }
   sighting.keep_best(edit sightings, found)
 }
 
 // The most of a trail that makes a leak.
-fn Scanner.judge_guess(self, guess: Trail, edit seen: Numbers) -> Sighting? {
+fn Scanner.judge_guess(
+  self,
+  guess: Trail,
+  edit around: Neighbors,
+  edit strays: Strays,
+) -> Sighting? {
   if not @can_begin(guess) { return none }
 
   // Each of these is a number of runs, from the first on, that make a leak.
@@ -146,8 +166,8 @@ fn Scanner.judge_guess(self, guess: Trail, edit seen: Numbers) -> Sighting? {
 
   if counts.is_empty() { return none }
 
-  (least, most) = try seen.bounds(guess.layer, guess.runs, guess.index, guess.marker, @allowed)
-  guess.sighting(try counts.last_where(count => least <= count <= most))
+  strays.pass_over(edit counts, guess, edit around, @allowed)
+  guess.sighting(try counts.last())
 }
 
 // Whether a trail's first piece is more than chance. An escape's digits could pass for a character

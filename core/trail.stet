@@ -91,6 +91,12 @@ pub fn Trail.first_piece(self) -> [Run] {
   @runs[..count]
 }
 
+pub fn Trail.last_piece(self) -> [Run] {
+  var start = @runs.size - 1
+  while start > 0 and @is_joined_after(start - 1) { start -= 1 }
+  @runs[start..]
+}
+
 fn Trail.is_joined_after(self, at: Int) -> Bool { @masks[at].joins(@hidden_after(at).size) }
 
 pub fn Trail.sighting(self, count: Int) -> Sighting {
