@@ -8,8 +8,19 @@ part of scan
 // Such a value. It's set off on a side if a blank parts it from the text there.
 data Fit { found: Sighting, is_leak: Bool, is_set_off_before: Bool, is_set_off_after: Bool }
 
+// A trail is only read again if its guess isn't where the masks' sizes put it.
+fn Scanner.add_fit(self, edit progress: Progress, guess: Trail) {
+  fit = if guess.is_by_size() {
+    @fit_of(guess, edit progress.around, progress.strays)
+  } else {
+    @fit_of(guess.by_size(), edit progress.around, progress.strays)
+  }
+
+  if fit is some(it) { progress.fits.push(it) }
+}
+
 // The fit that a trail is, if it's placed by size and shows enough to be told from chance.
-fn Scanner.judge_fit(self, sized: Trail, edit around: Neighbors, strays: Strays) -> Fit? {
+fn Scanner.fit_of(self, sized: Trail, edit around: Neighbors, strays: Strays) -> Fit? {
   (runs, first) = (sized.runs[..], sized.runs[0])
   if first.size() == sized.marker.value.size or not sized.fits_to_end() { return none }
 

@@ -24,7 +24,9 @@ pub type Trail {
   pub readonly index: Int,
   pub readonly runs: List<Run>,
   masks: List<Mask>,
-  is_after_mask: Bool,
+
+  // Whether it was started from a mask that's just before its first run.
+  pub readonly is_after_mask: Bool,
 }
   claim sighting.are_in_order(@runs) and every run in @runs { run.is_plain_in(@layer, @marker) }
 
