@@ -8,29 +8,18 @@ part of scan
 // Such a value. It's set off on a side if a blank parts it from the text there.
 data Fit { found: Sighting, is_leak: Bool, is_set_off_before: Bool, is_set_off_after: Bool }
 
-// A trail is only read again if its guess isn't where the masks' sizes put it.
-fn Scanner.add_fit(self, edit progress: Progress, guess: Trail) {
-  fit = if guess.is_by_size() {
-    @fit_of(guess, edit progress.around, progress.strays)
-  } else {
-    @fit_of(guess.by_size(), edit progress.around, progress.strays)
-  }
-
-  if fit is some(it) { progress.fits.push(it) }
-}
-
 // The fit that a trail is, if it's placed by size and shows enough to be told from chance.
 fn Scanner.fit_of(self, sized: Trail, edit around: Neighbors, strays: Strays) -> Fit? {
   (runs, first) = (sized.runs[..], sized.runs[0])
-  if first.size() == sized.marker.value.size or not sized.fits_to_end() { return none }
+  if first.size() == sized.marker().value.size or not sized.fits_to_end() { return none }
 
   end = try sized.end()
-  enclosure = sized.enclosure(runs.size, :by_size)
-  is_leak = judge.is_leak(runs, enclosure, sized.marker, @allowed)
+  enclosure = sized.enclosure(runs.size)
+  is_leak = judge.is_leak(runs, enclosure, sized.marker(), @allowed)
 
   // One that only falls short by how it ends can still overrule a wrong guess.
   is_nearly_leak =
-    enclosure is :adrift | :trails_off and judge.is_leak(runs, :closed, sized.marker, @allowed)
+    enclosure is :adrift | :trails_off and judge.is_leak(runs, :closed, sized.marker(), @allowed)
   if not is_leak and not is_nearly_leak { return none }
 
   // A number's end may have to share its mask with another piece, which is left to the guess.
@@ -57,9 +46,13 @@ fn Fit.overrules(self, other: Sighting, marker: Marker) -> Bool {
 }
 
 // Puts the fits in place of the sightings that they overrule. They come first, so as to win a tie.
-fn prefer_fits(take sightings: List<Sighting>, fits: [Fit], markers: [Marker]) -> List<Sighting> {
+fn prefer_fits(
+  take sightings: List<Sighting>,
+  take fits: List<Fit>,
+  markers: [Marker],
+) -> List<Sighting> {
   claim every found in result {
-    (old sightings).has(found) or fits.any(it => it.found == found)
+    (old sightings).has(found) or (old fits).any(it => it.found == found)
   }
 
   claim every found in old sightings { found.runs.size > 1 or result.has(found) }
@@ -75,9 +68,14 @@ fn prefer_fits(take sightings: List<Sighting>, fits: [Fit], markers: [Marker]) -
   }
 
   // A full stop can be taken for a mask, so of two fits, the one that hides more at its start wins.
-  var leaks = fits.filter_map(it => if it.is_leak { some(it.found) } else { none })
+  var leaks = List<Sighting>()
+  for it in take fits {
+    if it.is_leak { leaks.push(take it.found) }
+  }
+
   leaks.sort_by(it => -it.runs[0].from)
-  leaks + sightings
+  leaks.append(sightings)
+  leaks
 }
 
 // For a marker and a node, the index of the fit that has a piece which ends there.

@@ -38,9 +38,9 @@ pub fn Mask.fits_before_stop(self, layer: Layer, hidden: Int) -> Bool {
 pub fn can_start(byte: u8) -> Bool { chars.mask_chars.has(byte) or byte == chars.ellipsis[0] }
 
 // Reads on through separators, as in "**** ****", but stops once it has `enough` characters.
-pub fn read_mask(layer: Layer, at: Int, enough: Int) -> Mask? {
-  var mask = try read_symbol(layer, at)
-  while mask.size < enough and read_symbol(layer, mask.next) is some(symbol) {
+pub inline fn read_mask(layer: Layer, at: Int, enough: Int) -> Mask? {
+  var mask = try read_symbol(layer, at, enough)
+  while mask.size < enough and read_symbol(layer, mask.next, enough - mask.size) is some(symbol) {
     mask = mask.then(symbol)
   }
 
@@ -48,13 +48,13 @@ pub fn read_mask(layer: Layer, at: Int, enough: Int) -> Mask? {
 }
 
 // The same, for the mask after a piece's last node.
-pub fn read_after(layer: Layer, last: Int, enough: Int) -> Mask? {
+pub inline fn read_after(layer: Layer, last: Int, enough: Int) -> Mask? {
   mask = try read_mask(layer, next_after(layer, last), enough)
   if has_point_after(layer, last) { Mask { ..mask, kind: :point } } else { mask }
 }
 
 // Whether a node is the first of two digits that have just one dot between them.
-pub fn has_point_after(layer: Layer, at: Int) -> Bool {
+pub inline fn has_point_after(layer: Layer, at: Int) -> Bool {
   dot = layer.next(at)
   layer.is_digit(at) and layer.byte(dot) == '.' and layer.is_digit(layer.next(dot))
 }
@@ -102,17 +102,26 @@ pub fn end_of_value(layer: Layer, last_shown: Int, closing: Mask?) -> End? {
   if chars.blanks.has(layer.byte(next)) { :blank } else { :other }
 }
 
-fn read_symbol(layer: Layer, at: Int) -> Mask? {
+// Reads one of a mask's characters. If it's ASCII, it may be repeated until there are `most`.
+inline fn read_symbol(layer: Layer, at: Int, most: Int = 1) -> Mask? {
   byte = layer.byte(at)
-  if chars.mask_chars.has(byte) {
-    kind: Kind = if byte == '.' { :dot } else { :other }
-    return Mask { size: 1, kind, last: at, next: next_after(layer, at) }
+  if byte == chars.ellipsis[0] { return read_wide_symbol(layer, at) }
+  if not chars.mask_chars.has(byte) { return none }
+
+  var size = 1, last = at
+  while size < most and layer.byte(layer.next(last)) == byte {
+    last = layer.next(last)
+    size += 1
   }
 
-  if byte != chars.ellipsis[0] { return none }
+  kind: Kind = if byte != '.' { :other } else if size == 1 { :dot } else { :dots }
+  Mask { size, kind, last, next: next_after(layer, last) }
+}
+
+fn read_wide_symbol(layer: Layer, at: Int) -> Mask? {
   second = layer.next(at)
   third = layer.next(second)
-  symbol = [byte, layer.byte(second), layer.byte(third)]
+  symbol = [layer.byte(at), layer.byte(second), layer.byte(third)]
   if symbol[..] == chars.ellipsis.bytes {
     Mask { size: 3, kind: :dots, last: third, next: next_after(layer, third) }
   } else if chars.bullets.bytes.chunks(3).has(symbol[..]) {
@@ -123,4 +132,4 @@ fn read_symbol(layer: Layer, at: Int) -> Mask? {
 }
 
 // The next node that isn't a separator.
-pub fn next_after(layer: Layer, at: Int) -> Int { layer.skip_separators(layer.next(at)) }
+pub inline fn next_after(layer: Layer, at: Int) -> Int { layer.skip_separators(layer.next(at)) }

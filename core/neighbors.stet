@@ -43,10 +43,12 @@ pub fn Neighbors.before(edit self, layer: Layer, at: Int) -> Before {
 fn look_back(layer: Layer) -> List<Before> {
   var behind = List.filled(layer.nodes.size, Before {})
   for at in 1..layer.nodes.size {
-    if mask.has_point_after(layer, at) {
-      behind[layer.next(layer.next(at))] = Before { is_in_number: true, is_past_point: true }
-    } else if has_digit_after(layer, at) {
-      behind[layer.next(at)].is_in_number = true
+    if layer.is_digit(at) {
+      if layer.is_digit(layer.next(at)) {
+        behind[layer.next(at)].is_in_number = true
+      } else if mask.has_point_after(layer, at) {
+        behind[layer.next(layer.next(at))] = Before { is_in_number: true, is_past_point: true }
+      }
     } else if mask.read_mask(layer, at, 1) is some(symbol) {
       if layer.nodes[at].inside is :outer_escape { continue }  // As the 58 of %58 is, in hex.
 

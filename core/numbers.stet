@@ -59,7 +59,7 @@ pub fn Strays.pass_over(
   }
 
   // Read from its mask, the last piece mustn't be taken to have that mask to itself.
-  if 0 < most < guess.runs.size and shares_mask(guess.runs[most - 1], true, guess.marker) {
+  if 0 < most < guess.runs.size and shares_mask(guess.runs[most - 1], true, guess.marker()) {
     @add(guess, tail)
   }
 }
@@ -70,7 +70,7 @@ fn is_stray_tail(guess: Trail, edit around: Neighbors, allowed: Allowed) -> Bool
   hidden = tail[0].from - (guess.runs[..guess.runs.size - tail.size].last()?.to else 0)
   neighbors.has_digit_after(guess.layer, tail[tail.size - 1].last)
     and around.before(guess.layer, tail[0].first).mask_size != hidden
-    and not judge.is_leak(tail, :open, guess.marker, allowed)
+    and not judge.is_leak(tail, :open, guess.marker(), allowed)
 }
 
 // Whether the first piece is the end of a number. It still counts if its mask fits.
@@ -79,18 +79,18 @@ fn Strays.is_stray_head(self, guess: Trail, edit around: Neighbors, allowed: All
   is_number_end = @has(guess, head)
     or (mask.read_after(guess.layer, head[head.size - 1].last, 1) is not none
       and around.before(guess.layer, head[0].first).is_in_number)
-  is_number_end and not judge.is_leak(head, :open, guess.marker, allowed)
+  is_number_end and not judge.is_leak(head, :open, guess.marker(), allowed)
 }
 
 // How many runs it takes for the first piece's mask to be just the size of what it hides. Only the
 // first `most` of them count.
 fn runs_to_fit_head(guess: Trail, most: Int) -> Int? {
   head = guess.first_piece()
-  (last, size) = (head[head.size - 1], guess.marker.value.size)
+  (last, size) = (head[head.size - 1], guess.marker().value.size)
   after = try mask.read_after(guess.layer, last.last, size)
   if guess.runs.get(head.size) is some(next) {
     if after.fits(next.from - last.to) { return head.size + 1 }
-    if shares_mask(next, head.size < most, guess.marker) { return none }
+    if shares_mask(next, head.size < most, guess.marker()) { return none }
   }
 
   hidden = size - last.to

@@ -51,21 +51,33 @@ pub fn Scanner.scan(self, layer: Layer) -> List<Sighting> {
     plain_starts_whole(layer, marker)
   }
 
-  var progress = Progress { guesses: [], fits: [], around: Neighbors(), strays: Strays() }
+  var progress = Progress {
+    guess: Trail(layer, @markers, :by_guess),
+    sized: Trail(layer, @markers, :by_size),
+  }
+
   for at in 0..layer.nodes.size {
     @try_starts(layer, edit progress, at, none)
     if mask_at(layer, at) is some(before) { @try_starts(layer, edit progress, before.next, before) }
   }
 
-  prefer_fits(take progress.guesses, progress.fits, @markers)
+  prefer_fits(take progress.guesses, take progress.fits, @markers)
 }
 
 // What a scan has found in its layer so far, and what it has learned about the text there.
-type Progress { guesses: List<Sighting>, fits: List<Fit>, around: Neighbors, strays: Strays }
+type Progress {
+  guesses: List<Sighting> = [],
+  fits: List<Fit> = [],
+  around: Neighbors = Neighbors(),
+  strays: Strays = Strays(),
+
+  // The latest trail, in each way of placing its runs.
+  guess: Trail,
+  sized: Trail,
+}
 
 // As much of a mask as it takes to tell that it's one. The x of \x34 isn't.
 inline fn mask_at(layer: Layer, at: Int) -> Mask? {
-  if not mask.can_start(layer.byte(at)) { return none }
   found = try mask.read_mask(layer, at, mask.least_clear_size)
   if layer.nodes[at].is_inside_escape() and found.size < mask.least_clear_size {
     none
@@ -94,43 +106,51 @@ inline fn Scanner.try_starts(
     may_fit = is_after_mask or start.from == 0 or chars.separators.has(layer.byte(first))
     if not start.may_go_on(following, may_fit) { continue }
 
+    // With nothing to account for its start, a piece has to be long, and have enough after it.
     marker = @markers[start.marker]
+    if not may_fit and marker.value.size - start.from < marker.distinctive_size { continue }
+
     run = trail.read_run(layer, first, marker, start.from)
     if not may_fit and run.size() < marker.telling_size { continue }
 
-    guess = Trail(layer, marker, start.marker, run, is_after_mask, :by_guess)
-    if may_fit { @add_fit(edit progress, guess) }
-    @add_guess(edit progress, guess)
+    progress.guess.follow(start.marker, run, is_after_mask)
+    if may_fit {
+      progress.sized.follow_from(progress.guess)
+      fit = @fit_of(progress.sized, edit progress.around, progress.strays)
+      if fit is some(it) { progress.fits.push(it) }
+    }
+
+    found = @leak_of(progress.guess, edit progress.around, edit progress.strays) else continue
+    sighting.keep_best(edit progress.guesses, found)
   }
 }
 
-// Keeps the most of a trail that makes a leak.
-fn Scanner.add_guess(self, edit progress: Progress, guess: Trail) {
-  if not @can_begin(guess) { return }
+// The most of a trail that makes a leak.
+fn Scanner.leak_of(self, guess: Trail, edit around: Neighbors, edit strays: Strays) -> Sighting? {
+  if not @can_begin(guess) { return none }
 
   // Each of these is a number of runs, from the first on, that make a leak.
   var counts = List<Int>()
   for at, run in guess.runs {
     // A character or two after a mask, with nothing to close them, are likely some other word's.
     count = at + 1
-    if run.size() < guess.marker.telling_size and not guess.is_closed_after(count) { continue }
+    if run.size() < guess.marker().telling_size and not guess.is_closed_after(count) { continue }
 
-    enclosure = guess.enclosure(count, :by_guess)
-    if judge.is_leak(guess.runs[..count], enclosure, guess.marker, @allowed) { counts.push(count) }
+    enclosure = guess.enclosure(count)
+    if judge.is_leak(guess.runs[..count], enclosure, guess.marker(), @allowed) {
+      counts.push(count)
+    }
   }
 
-  if counts.is_empty() { return }
+  if counts.is_empty() { return none }
 
-  progress.strays.pass_over(edit counts, guess, edit progress.around, @allowed)
-  most = counts.last() else return
+  strays.pass_over(edit counts, guess, edit around, @allowed)
+  most = try counts.last()
 
   // One dot between two digits was no mask.
-  if guess.is_after_mask
-      and progress.around.before(guess.layer, guess.runs[0].first).is_past_point {
-    return
-  }
-
-  sighting.keep_best(edit progress.guesses, guess.sighting(most))
+  is_past_point =
+    guess.is_after_mask and around.before(guess.layer, guess.runs[0].first).is_past_point
+  if is_past_point { none } else { guess.sighting(most) }
 }
 
 // Whether a trail's first piece is more than chance. An escape's digits could pass for a character
@@ -138,11 +158,11 @@ fn Scanner.add_guess(self, edit progress: Progress, guess: Trail) {
 // there, and so is a piece that's a leak by itself.
 fn Scanner.can_begin(self, guess: Trail) -> Bool {
   first = guess.runs[0]
-  is_long = first.size() >= guess.marker.telling_size
-  match guess.opening(:by_guess) {
+  is_long = first.size() >= guess.marker().telling_size
+  match guess.opening() {
     :closed => true
     :open => is_long
     :in_escape => is_long
-      and (first.from == 0 or judge.is_leak(guess.first_piece(), :open, guess.marker, @allowed))
+      and (first.from == 0 or judge.is_leak(guess.first_piece(), :open, guess.marker(), @allowed))
   }
 }

@@ -32,11 +32,11 @@ pub fn find_sightings(
     invariant has_each_whole(sightings, bytes, 0, start, markers, depth)
 
     end = block_end(bytes, start + least_block_size, scanner.sieve)
-    sightings.append(search_block(bytes, start, end, scanner, depth))
+    sightings.append(sighting.best_views(search_block(bytes, start, end, scanner, depth)))
     start = end
   }
 
-  sighting.best_views(sightings)
+  sightings
 }
 
 // A layer takes many times the memory of its text, so the output is searched a block at a time.

@@ -17,53 +17,72 @@ pub type Placing =
   | by_size   // A mask hides one character for each of its own.
 
 // The runs that show of the marker at some index. Each has the mask that's at its own index after
-// it, though the last may have none.
+// it, though the last may have none. A scan follows many trails, so it uses one of these for all.
 pub type Trail {
   pub readonly layer: read Layer,
-  pub readonly marker: read Marker,
-  pub readonly index: Int,
-  pub readonly runs: List<Run>,
-  masks: List<Mask>,
+  pub readonly markers: [Marker],
+  placing: Placing,
+  pub readonly index: Int = 0,
+  pub readonly runs: List<Run> = [],
+  masks: List<Mask> = [],
 
   // Whether it was started from a mask that's just before its first run.
-  pub readonly is_after_mask: Bool,
+  pub readonly is_after_mask: Bool = false,
 }
-  claim sighting.are_in_order(@runs) and every run in @runs { run.is_plain_in(@layer, @marker) }
+  claim @runs.is_empty() or are_in(@runs, @layer, @markers, @index)
 
-pub fn Trail.new(
-  layer: Layer,
-  marker: Marker,
-  index: Int,
-  first: Run,
-  is_after_mask: Bool,
-  placing: Placing,
-) -> Trail {
-  proved require first.is_plain_in(layer, marker)
-  claim identical(result.layer, layer) and identical(result.marker, marker)
-  claim result.index == index and result.runs[0] == first
-  claim if first.to == marker.value.size { result.runs.size == 1 }
+spec fn are_in(runs: [Run], layer: Layer, markers: [Marker], index: Int) -> Bool {
+  markers.get(index) is some(marker)
+    and sighting.are_in_order(runs)
+    and every run in runs { run.is_plain_in(layer, marker) }
+}
 
-  var runs = List<Run>(), masks = List<Mask>(), run = first
-  loop {
-    invariant sighting.are_in_order(runs + [run]) and (runs + [run])[0] == first
-    invariant run.is_plain_in(layer, marker) and every it in runs { it.is_plain_in(layer, marker) }
+pub fn Trail.new(layer: Layer, markers: [Marker], placing: Placing) -> Trail {
+  Trail { layer, markers, placing }
+}
 
-    runs.push(run)
-    crossed = mask_after(layer, run, marker, placing) else break
-    masks.push(crossed)
-    run = run_after(layer, crossed, marker, run.to, placing) else break
+pub fn Trail.marker(self) -> read Marker { @markers[@index] }
+
+// Becomes the trail from a run of some marker.
+pub fn Trail.follow(edit self, index: Int, first: Run, is_after_mask: Bool) {
+  @is_after_mask = is_after_mask
+
+  // Each of a piece's characters starts a trail, and they all go on in the same way.
+  if index == @index and @runs.first() is some(it) and it.last == first.last and it.to == first.to {
+    @runs[0] = first
+    return
   }
 
-  Trail { layer, marker, index, runs, masks, is_after_mask }
+  @index = index
+  @runs.clear()
+  @masks.clear()
+
+  marker = @markers[index]
+  var run = first
+  loop {
+    @runs.push(run)
+    crossed = mask_after(@layer, run, marker, @placing) else break
+    @masks.push(crossed)
+    run = run_after(@layer, crossed, marker, run.to, @placing) else break
+  }
 }
 
-// The trail from the same first run, as its masks' sizes place it.
-pub fn Trail.by_size(self) -> Trail {
-  Trail(@layer, @marker, @index, @runs[0], @is_after_mask, :by_size)
+// Becomes the trail from where a guess starts. That's only read again if the guess isn't where its
+// masks' sizes put it.
+pub fn Trail.follow_from(edit self, guess: Trail) {
+  if not guess.is_by_size() {
+    return @follow(guess.index, guess.runs[0], guess.is_after_mask)
+  }
+
+  (@index, @is_after_mask) = (guess.index, guess.is_after_mask)
+  @runs.clear()
+  @runs.extend(guess.runs)
+  @masks.clear()
+  @masks.extend(guess.masks)
 }
 
-// Whether that would be just this trail. A prefix's separator that seems hidden may really show.
-pub fn Trail.is_by_size(self) -> Bool {
+// A prefix's separator that a guess takes to be hidden may really show.
+fn Trail.is_by_size(self) -> Bool {
   every at, it in @masks {
     it.fits(@hidden_after(at).size) and @hidden_after(at).find_in(chars.separators) is none
   }
@@ -83,7 +102,7 @@ fn Trail.is_in_place(self, count: Int) -> Bool {
 
 // The characters between a run and the next, or else the value's end.
 fn Trail.hidden_after(self, at: Int) -> [u8] {
-  @marker.value.bytes[@runs[at].to..@runs.get(at + 1)?.from else @marker.value.size]
+  @marker().value.bytes[@runs[at].to..@runs.get(at + 1)?.from else @marker().value.size]
 }
 
 // A piece is one run, or several with a dot between them that hides nothing, as in 4108.9475.
@@ -111,13 +130,13 @@ pub type Opening =
   | in_escape  // The run starts in what may be an escape's digits.
   | open
 
-pub fn Trail.opening(self, placing: Placing) -> Opening {
+pub fn Trail.opening(self) -> Opening {
   first = @runs[0]
-  if placing is :by_guess and @is_after_mask { return :closed }
+  if @placing is :by_guess and @is_after_mask { return :closed }
   if @layer.nodes[first.first].is_inside_escape() { return :in_escape }
 
   // A fit's first mask is measured by itself, since it has to be just the right size.
-  if first.from == 0 or placing is :by_size { :closed } else { :open }
+  if first.from == 0 or @placing is :by_size { :closed } else { :open }
 }
 
 // What comes after the value, or none if its last mask goes straight on.
@@ -127,15 +146,15 @@ pub fn Trail.end(self) -> mask.End? {
 }
 
 // How well the rest of the value is accounted for, if only its first so many runs count.
-pub fn Trail.enclosure(self, count: Int, placing: Placing) -> Enclosure {
-  if not @has_start(placing) or not @is_closed_after(count) { return :open }
+pub fn Trail.enclosure(self, count: Int) -> Enclosure {
+  if not @has_start() or not @is_closed_after(count) { return :open }
 
   closing = @masks.get(count - 1) else return :closed
-  hidden = @marker.value.size - @runs[count - 1].to
+  hidden = @marker().value.size - @runs[count - 1].to
 
   // The shortest mask fits by accident too often to fix a piece's place.
   is_fixed = closing.fits(hidden) and hidden != mask.least_clear_size
-  is_placed = @runs[0].from == 0 or match placing {
+  is_placed = @runs[0].from == 0 or match @placing {
     :by_guess => is_fixed
     :by_size => count > 1 or (is_fixed and @end() is not some(:more_of_mask))
   }
@@ -145,14 +164,14 @@ pub fn Trail.enclosure(self, count: Int, placing: Placing) -> Enclosure {
 
 // Whether the first so many runs end the value, or have a mask after them that can hide the rest.
 pub fn Trail.is_closed_after(self, count: Int) -> Bool {
-  hidden = @marker.value.size - @runs[count - 1].to
+  hidden = @marker().value.size - @runs[count - 1].to
   hidden == 0 or (@masks.get(count - 1) is some(closing) and closing.can_hide(hidden))
 }
 
 // A value's start counts even in an escape, if it shows more than stray digits could explain.
-fn Trail.has_start(self, placing: Placing) -> Bool {
-  @opening(placing) is :closed
-    or (@runs[0].from == 0 and @runs[0].to >= @marker.secret_start + @marker.telling_size)
+fn Trail.has_start(self) -> Bool {
+  @opening() is :closed
+    or (@runs[0].from == 0 and @runs[0].to >= @marker().secret_start + @marker().telling_size)
 }
 
 // Follows a marker for as long as it shows, from a node that holds its character `from`.
@@ -236,11 +255,11 @@ fn longest_run(layer: Layer, crossed: Mask, marker: Marker, hidden_from: Int) ->
   claim if result is some(run) { hidden_from <= run.from and run.is_plain_in(layer, marker) }
 
   var best: Run? = none, best_rank = (0, false, false)
-  for from in hidden_from..marker.value.size {
-    if not marker.starts_piece(from) { continue }
+  next = layer.byte(crossed.next)
+  for hidden, char in marker.value.bytes[hidden_from..] {
+    if char != next or not marker.starts_piece(hidden_from + hidden) { continue }
 
-    run = run_at(layer, crossed, marker, from) else continue
-    hidden = from - hidden_from
+    run = read_run(layer, crossed.next, marker, hidden_from + hidden)
     is_in_place = crossed.fits(hidden)
     is_last = run.to == marker.value.size
     is_convincing = crossed.can_lead_on(hidden) and (is_last or run.size() >= marker.telling_size)
