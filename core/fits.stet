@@ -10,6 +10,9 @@ data Fit { found: Sighting, is_leak: Bool, is_set_off_before: Bool, is_set_off_a
 
 // The fit that a trail is, if it's placed by size and shows enough to be told from chance.
 fn Scanner.fit_of(self, sized: Trail, edit around: Neighbors, strays: Strays) -> Fit? {
+  proved require sized.runs.size > 0 and identical(sized.markers, @markers)
+  claim if result is some(it) { is_true(it.found, sized.layer, @markers) }
+
   (runs, first) = (sized.runs[..], sized.runs[0])
   if first.size() == sized.marker().value.size or not sized.fits_to_end() { return none }
 

@@ -14,7 +14,7 @@ pub type Kind =
 
 // `size` counts the mask's characters, `last` is its last node, and `next` is the node after that
 // and any separators.
-pub data Mask { size: Int, kind: Kind, last: Int, next: Int }
+pub data Mask { size: Size, kind: Kind, last: Int, next: Int }
 
 pub fn Mask.is_all_dots(self) -> Bool { @kind is not :other }
 

@@ -42,6 +42,10 @@ pub fn Strays.pass_over(
   edit around: Neighbors,
   allowed: Allowed,
 ) {
+  proved require guess.runs.size > 0
+  claim every count in counts { (old counts).has(count) }
+  claim if guess.is_whole() and (old counts).has(1) { counts.has(1) }
+
   tail = guess.last_piece()
   most = guess.runs.size - if is_stray_tail(guess, edit around, allowed) { tail.size } else { 0 }
   counts.retain(count => count <= most)

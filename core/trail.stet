@@ -31,13 +31,9 @@ pub type Trail {
 }
   claim @runs.is_empty() or are_in(@runs, @layer, @markers, @index)
 
-spec fn are_in(runs: [Run], layer: Layer, markers: [Marker], index: Int) -> Bool {
-  markers.get(index) is some(marker)
-    and sighting.are_in_order(runs)
-    and every run in runs { run.is_plain_in(layer, marker) }
-}
-
 pub fn Trail.new(layer: Layer, markers: [Marker], placing: Placing) -> Trail {
+  claim result.is_of(layer, markers)
+
   Trail { layer, markers, placing }
 }
 
@@ -45,6 +41,11 @@ pub fn Trail.marker(self) -> read Marker { @markers[@index] }
 
 // Becomes the trail from a run of some marker.
 pub fn Trail.follow(edit self, index: Int, first: Run, is_after_mask: Bool) {
+  proved require are_in([first], @layer, @markers, index)
+  claim @is_of(old @layer, old @markers)
+  claim @index == index and @is_after_mask == is_after_mask and @runs.first() == first
+  claim if first.from == 0 and first.to == @markers[index].value.size { @is_whole() }
+
   @is_after_mask = is_after_mask
 
   // Each of a piece's characters starts a trail, and they all go on in the same way.
@@ -60,6 +61,8 @@ pub fn Trail.follow(edit self, index: Int, first: Run, is_after_mask: Bool) {
   marker = @markers[index]
   var run = first
   loop {
+    invariant are_in(@runs + [run], @layer, @markers, index) and (@runs + [run])[0] == first
+
     @runs.push(run)
     crossed = mask_after(@layer, run, marker, @placing) else break
     @masks.push(crossed)
@@ -70,6 +73,9 @@ pub fn Trail.follow(edit self, index: Int, first: Run, is_after_mask: Bool) {
 // Becomes the trail from where a guess starts. That's only read again if the guess isn't where its
 // masks' sizes put it.
 pub fn Trail.follow_from(edit self, guess: Trail) {
+  proved require guess.is_of(@layer, @markers) and guess.runs.size > 0
+  claim @is_of(old @layer, old @markers) and @runs.size > 0
+
   if not guess.is_by_size() {
     return @follow(guess.index, guess.runs[0], guess.is_after_mask)
   }
@@ -135,7 +141,7 @@ pub fn Trail.opening(self) -> Opening {
   if @placing is :by_guess and @is_after_mask { return :closed }
   if @layer.nodes[first.first].is_inside_escape() { return :in_escape }
 
-  // A fit's first mask is measured by itself, since it has to be just the right size.
+  // A trail that's placed by size only counts if the mask before it is long enough.
   if first.from == 0 or @placing is :by_size { :closed } else { :open }
 }
 

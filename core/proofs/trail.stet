@@ -1,6 +1,25 @@
-// A run is just what forms.stet calls a plain piece of a marker.
+// A trail's runs are just what forms.stet calls plain pieces of a marker.
 
 part of trail
+
+// Whether there's a run, and each comes after the last in the value and is really in the layer.
+spec fn are_in(runs: [Run], layer: Layer, markers: [Marker], index: Int) -> Bool {
+  markers.get(index) is some(marker)
+    and sighting.are_in_order(runs)
+    and every run in runs { run.is_plain_in(layer, marker) }
+}
+
+pub spec fn Trail.is_of(self, layer: Layer, markers: [Marker]) -> Bool {
+  identical(@layer, layer) and identical(@markers, markers)
+}
+
+// Whether it's one run of a whole value.
+pub spec fn Trail.is_whole(self) -> Bool {
+  @runs is [run]
+    and run.from == 0
+    and @markers.get(@index) is some(marker)
+    and run.to == marker.value.size
+}
 
 // Where a marker's character has to be, if the one before it is at a given node.
 pub spec fn place_of(layer: Layer, before: Int, marker: Marker, index: Int) -> Int {
