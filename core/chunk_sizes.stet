@@ -6,7 +6,7 @@ import ./joined
 import ./marker { Marker }
 import ./scan { Scanner }
 import ./search
-import ./sighting { Sighting }
+import ./sighting { Sighting, count_shown }
 
 // For each byte of the output, whether it's a digit of the size of a chunk that a stack reads.
 pub fn digits_in(bytes: [u8], stacks: [List<Framing>]) -> List<Bool> {
@@ -47,7 +47,7 @@ pub spec fn needs_chunk_size(
   without_sizes: [Sighting],
 ) -> Bool {
   markers.get(part.marker) is some(planted)
-    and part.runs.sum(run => run.to - run.from) < planted.value.size
+    and count_shown(part.runs) < planted.value.size
     and (any at in 0..is_chunk_size.size {
       is_chunk_size[at] and (takes_in(part, at) or part.encodings.size > 0)
     })

@@ -6,7 +6,7 @@ import ./framing { Framing }
 import ./marker { Marker }
 import ./output { Stream, WriteRange }
 import ./reading { Reading }
-import ./sighting { Sighting }
+import ./sighting { Sighting, count_shown }
 import ./span { Span }
 
 // One leak of one marker. Offsets count bytes from 0, and an end is just past the last byte.
@@ -162,7 +162,7 @@ pub spec fn take_in(
   markers.get(part.marker) is some(planted) and part.runs.size > 0 and any found in findings {
     found.marker == planted.name
       and found.destination == destination
-      and found.shown >= part.runs.sum(run => run.to - run.from)
+      and found.shown >= count_shown(part.runs)
       and found.start <= part.runs[0].first
       and part.runs[part.runs.size - 1].last < found.end
   }
@@ -257,7 +257,7 @@ pub spec fn tells_of(it: Finding, told: Reading, markers: [Marker], stream: Stre
     and it.spans == told.spans
     and it.more == 0
     and are_named(found.encodings, it.encodings)
-    and it.shown == found.runs.sum(run => run.to - run.from)
+    and it.shown == count_shown(found.runs)
     and is_placed(it, stream)
     and (not sighting.are_in_order(found.runs) or is_counted(it, planted))
     and it.pieces.size == found.runs.size

@@ -12,7 +12,7 @@ import ./marker { Marker }
 import ./mask { Mask }
 import ./neighbors { Neighbors }
 import ./numbers { Strays }
-import ./sighting { Run, Sighting }
+import ./sighting { Run, Sighting, count_shown }
 import ./starts { Start, Starts }
 import ./trail { Trail, gap_is_passed, place_of, run_end }
 
@@ -65,7 +65,7 @@ pub fn Scanner.scan(self, layer: Layer) -> List<Sighting> {
   }
 
   prove every found in progress.guesses {
-    found.runs.sum(run => run.to - run.from) <= @markers[found.marker].value.size
+    count_shown(found.runs) <= @markers[found.marker].value.size
   } by {
     runs_fit(found.runs, layer, @markers[found.marker])
   }

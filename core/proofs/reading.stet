@@ -60,7 +60,7 @@ proof fn placed_is_in_output(
   require payloads.is_from(bytes), is_placed(it, inside, payloads), it.framings.size > 0
   require inside.is_in_output(payloads.bytes, markers, depth), inside.shows_secret(markers)
 
-  claim shown(it.found) == shown(inside) and it.found.shows_secret(markers)
+  claim count_shown(it.found.runs) == count_shown(inside.runs) and it.found.shows_secret(markers)
   claim it.is_in_output(bytes, markers, depth)
 
   (start, end) = (inside.runs[0].first, inside.runs[inside.runs.size - 1].last + 1)
@@ -108,7 +108,7 @@ proof fn framing_adds_nothing(bytes: [u8], spans: [Span], start: Int, from: Size
 }
 
 spec fn is_reported(kept: [Reading], it: Reading) -> Bool {
-  show_at_least(kept, it.found.marker, shown(it.found))
+  show_at_least(kept, it.found.marker, count_shown(it.found.runs))
     and (it.framings.size > 0 or it.found.runs.is_empty() or take_in(kept, it.found))
 }
 

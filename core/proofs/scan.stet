@@ -194,7 +194,7 @@ proof fn plain_is_run(layer: Layer, first: Int, last: Int, marker: Marker, from:
 proof fn runs_fit(runs: [Run], layer: Layer, marker: Marker) {
   require sighting.are_in_order(runs), every run in runs { run.is_plain_in(layer, marker) }
 
-  claim runs.sum(run => run.to - run.from) <= runs[runs.size - 1].to <= marker.value.size
+  claim count_shown(runs) <= runs[runs.size - 1].to <= marker.value.size
   decreases runs.size
 
   if runs.size > 1 { runs_fit(runs[..runs.size - 1], layer, marker) }

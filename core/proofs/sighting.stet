@@ -6,7 +6,7 @@ proof fn runs_fit(runs: [Run], bytes: [u8], encodings: [Encoding], marker: Marke
 
   spec last = runs[runs.size - 1]
 
-  claim runs.sum(run => run.to - run.from) <= last.to <= marker.value.size
+  claim count_shown(runs) <= last.to <= marker.value.size
 
   decreases runs.size
 
