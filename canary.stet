@@ -2,18 +2,14 @@
 
 pub module
 
-import ./core/chunk_sizes
+import ./core/destinations
 import ./core/encoding
 import ./core/finding
-import ./core/forms
 import ./core/framing
-import ./core/joined
-import ./core/limits { Group }
+import ./core/limits
 import ./core/marker { Marker }
 import ./core/output
-import ./core/reading
-import ./core/scan { Scanner }
-import ./core/search
+import ./core/rules
 import ./core/span
 import ./core/values { Shape }
 
@@ -41,11 +37,7 @@ pub const default_depth = 3
 
 // The fake secrets of one test.
 pub type Markers { random_bytes: List<u8>, planted: List<Marker> }
-  claim every i in 0..@planted.size {
-    every j in 0..i {
-      @planted[i].name != @planted[j].name and @planted[i].value != @planted[j].value
-    }
-  }
+  claim rules.are_distinct(@planted)
 
 // Takes any number of random bytes, such as `Random.bytes(16)`. The same bytes and the same name
 // always give the same value, so a fixed text makes a test repeatable.
@@ -128,162 +120,26 @@ pub fn Markers.search(
   depth: Size = default_depth,
   limit: Limit? = none,
 ) -> List<Finding> {
-  spec all = @find_all(written, depth)
+  spec all = destinations.find_all(@planted, written, depth)
 
-  claim every found in result { finding.shows_secret(found, @planted) }
-
-  // If a whole value reached a destination, in any of the forms, a finding says so.
-  claim every destination, stream in output.streams_of(written) {
-    every planted in @planted {
-      if forms.has_whole(stream.bytes, planted, depth) {
-        finding.has_whole(result, planted, destination)
-      }
-    }
+  claim rules.show_only_secrets(result, @planted)
+  claim rules.are_true(result, @planted, written, depth)
+  claim rules.are_limited(result, all, limit)
+  claim every destination, _ in output.streams_of(written) {
+    rules.have_each_whole(result, @planted, written, destination, depth)
   }
 
-  // So it does if the value is in the joined payloads of a declaration, or of a dump's rows.
-  claim every destination, stream in output.streams_of(written) {
-    every framings in output.stacks_of(written, destination) {
-      every planted in @planted {
-        if framings.size > 0
-            and forms.has_whole(joined.join(stream.bytes, framings).bytes, planted, depth) {
-          finding.has_whole(result, planted, destination)
-        }
-      }
-    }
+  claim every destination, _ in output.streams_of(written) {
+    rules.have_each_framed_whole(result, @planted, written, destination, depth)
   }
 
-  // A framing never hides what's found without it, unless that's a part which needs the size of a
-  // declared chunk. Otherwise, only a limit that's exceeded leaves it out.
-  claim every destination, stream in output.streams_of(written) {
-    is_chunk_size = chunk_sizes.digits_in(stream.bytes, output.stacks_of(written, destination))
-    without = search.find_sightings(
-      Scanner(@planted),
-      chunk_sizes.blank_out(stream.bytes, is_chunk_size),
-      depth,
-    )
-    every plain in search.find_sightings(Scanner(@planted), stream.bytes, depth) {
-      finding.take_in(result, plain, @planted, destination)
-        or chunk_sizes.needs_chunk_size(plain, @planted, is_chunk_size, without)
-        or (limit is some(most)
-          and @planted.get(plain.marker) is some(planted)
-          and Group { marker: planted.name, destination }.count_in(all) > most)
-    }
+  claim every destination, _ in output.streams_of(written) {
+    rules.hide_nothing(result, @planted, written, destination, depth, limit, all)
   }
 
-  // What a finding says is true of the bytes that were written.
-  claim every found in result { @is_true(found, written, depth) }
-
-  // A limit keeps just that many of each group's findings, as they are, and counts the others.
-  claim if limit is none { result == all }
-  claim if limit is some(most) {
-    every group: Group { group.count_in(result) == min(most, group.count_in(all)) }
-  }
-
-  claim every group: Group { group.leaks_in(result) == group.count_in(all) }
-  claim every found in result { limits.is_among(found, all) }
-  claim result.is_empty() == all.is_empty()
-
-  findings = @find_all(written, depth)
+  findings = destinations.find_all(@planted, written, depth)
   most = limit else return findings
-
-  // Only a framed part can take the place of a larger finding, so the second search is seldom run.
-  has_framed_part = findings.any(it => not it.framings.is_empty() and not it.is_complete())
-  unframed = if has_framed_part { @find_unframed(written, depth) } else { [] }
-  kept = limits.apply(findings, most, limits.apply(unframed, most, []))
-  proof @whole_is_kept(findings, kept, written, depth)
-  kept
-}
-
-proof fn Markers.whole_is_kept(self, all: [Finding], kept: [Finding], written: Output, depth: Int) {
-  require every found in all { @is_true(found, written, depth) }
-  require every group: Group {
-    if group.is_whole_in(all) { group.is_whole_in(kept) }
-  }
-
-  require every found in kept { limits.is_among(found, all) }
-
-  claim every destination: Text {
-    every planted in @planted {
-      if finding.has_whole(all, planted, destination) {
-        finding.has_whole(kept, planted, destination)
-      }
-    }
-  } by {
-    prove Group { marker: planted.name, destination }.is_whole_in(all)
-  }
-}
-
-// A search with no limit.
-fn Markers.find_all(self, written: Output, depth: Size) -> List<Finding> {
-  claim every found in result { finding.shows_secret(found, @planted) }
-
-  claim every destination, stream in output.streams_of(written) {
-    every planted in @planted {
-      if forms.has_whole(stream.bytes, planted, depth) {
-        finding.has_whole(result, planted, destination)
-      }
-    }
-  }
-
-  claim every destination, stream in output.streams_of(written) {
-    every framings in output.stacks_of(written, destination) {
-      every planted in @planted {
-        if framings.size > 0
-            and forms.has_whole(joined.join(stream.bytes, framings).bytes, planted, depth) {
-          finding.has_whole(result, planted, destination)
-        }
-      }
-    }
-  }
-
-  claim every destination, stream in output.streams_of(written) {
-    is_chunk_size = chunk_sizes.digits_in(stream.bytes, output.stacks_of(written, destination))
-    without = search.find_sightings(
-      Scanner(@planted),
-      chunk_sizes.blank_out(stream.bytes, is_chunk_size),
-      depth,
-    )
-    every plain in search.find_sightings(Scanner(@planted), stream.bytes, depth) {
-      finding.take_in(result, plain, @planted, destination)
-        or chunk_sizes.needs_chunk_size(plain, @planted, is_chunk_size, without)
-    }
-  }
-
-  claim every found in result { @is_true(found, written, depth) and found.more == 0 }
-
-  scanner = Scanner(@planted)
-  var findings = List<Finding>()
-  for destination, stream in output.streams_of(written) {
-    stacks = output.stacks_of(written, destination)
-    readings = reading.find_readings(scanner, stream.bytes, stacks, depth)
-    described = finding.describe(readings, @planted, destination, stream)
-    prove every index, found in described { @is_true(found, written, depth) } by {
-      finding.report_is_true(found, readings[index], stream, @planted, depth)
-    }
-
-    findings.append(described)
-  }
-
-  findings
-}
-
-// What would be found if no framing were read, not even a dump, less what needs a chunk's size.
-fn Markers.find_unframed(self, written: Output, depth: Size) -> List<Finding> {
-  scanner = Scanner(@planted)
-  var findings = List<Finding>()
-  for destination, stream in output.streams_of(written) {
-    is_chunk_size = chunk_sizes.digits_in(stream.bytes, output.stacks_of(written, destination))
-    readings = reading.read_as_written(scanner, stream.bytes, is_chunk_size, depth)
-    findings.append(finding.describe(readings, @planted, destination, stream))
-  }
-
-  findings
-}
-
-spec fn Markers.is_true(self, found: Finding, written: Output, depth: Int) -> Bool {
-  output.streams_of(written).get(found.destination) is some(stream)
-    and finding.is_true(found, stream, @planted, depth)
+  destinations.apply_limit(findings, most, @planted, written, depth)
 }
 
 // Fails with a search's findings, if there are any.

@@ -1,5 +1,6 @@
 import random
 import ./marker { Policy }
+import ./search
 import ./values
 import ../tests/drawing { cut, jumble }
 import ../tests/framing_model { lines }
