@@ -1,7 +1,7 @@
 // What it means for output to hold a marker, in the words of README.md. The claims on a search are
 // stated with this, so it shares no code with the search, and mustn't come to.
 
-part proofs/forms
+part proofs/forms, proofs/wide_forms
 
 import ./encoding { Encoding }
 import ./marker { Marker }

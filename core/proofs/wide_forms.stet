@@ -1,9 +1,7 @@
-// A search finds whatever `forms.has_whole` describes. These show that the description isn't too
+// A search finds whatever `has_whole` describes. These show that the description isn't too
 // narrow: it takes in a value among any other text, and then any encoding of all of that.
 
-import ./core/encoding { Encoding }
-import ./core/forms { Cut, Decoded, Place, encodes, has_whole }
-import ./core/marker { Marker }
+part of forms
 
 pub proof fn a_value_is_whole_in_any_text(text: [u8], at: Int, marker: Marker) {
   require appears_at(text, marker.value.bytes, at)
@@ -12,7 +10,7 @@ pub proof fn a_value_is_whole_in_any_text(text: [u8], at: Int, marker: Marker) {
 
   end = at + marker.value.size
   rest_is_plain(marker, 0)
-  prove forms.is_whole_at(text, Place { start: at, end, encodings: [] }, marker, 0)
+  prove is_whole_at(text, Place { start: at, end, encodings: [] }, marker, 0)
 }
 
 proof fn rest_is_plain(marker: Marker, from: Int) {
@@ -20,7 +18,7 @@ proof fn rest_is_plain(marker: Marker, from: Int) {
 
   spec text = marker.value.bytes[from..]
 
-  claim forms.is_plain(text, marker, from, marker.value.size)
+  claim is_plain(text, marker, from, marker.value.size)
 
   decreases marker.value.size - from
 
@@ -43,7 +41,7 @@ pub proof fn encoding_keeps_a_value_whole(
   claim has_whole(text, marker, depth + 1)
 
   prove every inner: Place {
-    if forms.is_whole_at(plain, inner, marker, depth) { has_whole(text, marker, depth + 1) }
+    if is_whole_at(plain, inner, marker, depth) { has_whole(text, marker, depth + 1) }
   } by {
     part_is_encoded(encoded, encoding, 0, plain, inner.start, inner.end)
     prove every part: Part {
@@ -54,7 +52,7 @@ pub proof fn encoding_keeps_a_value_whole(
       encodings = [encoding] + inner.encodings
       place = Place { start: before.size + part.start, end: before.size + part.end, encodings }
       decoded = Decoded { text: plain[inner.start..inner.end], phase: part.phase }
-      forms.one_goes_on(
+      one_goes_on(
         text[place.start..place.end],
         encodings,
         decoded,
@@ -93,9 +91,9 @@ proof fn part_is_encoded(
     return
   }
 
-  forms.has_cut(text, encoding, phase, plain, :encoder)
+  has_cut(text, encoding, phase, plain, :encoder)
   prove every cut: Cut {
-    if forms.is_cut(text, encoding, phase, plain, :encoder, cut) {
+    if is_cut(text, encoding, phase, plain, :encoder, cut) {
       has_part(text, encoding, phase, plain, start, end)
     }
   } by {
