@@ -1,5 +1,5 @@
 #!/bin/sh
-# Runs README.md's example in a project of its own, and checks what it prints when something leaks.
+# Runs README.md's examples in a project of their own, and checks what they print.
 set -eu
 
 package=$(pwd)
@@ -10,14 +10,14 @@ stet new shop package empty > /dev/null
 cd shop
 stet add "$package" team/canary > /dev/null
 
-# Tests the example, with one more write before its first, and some arguments added to its check.
+# Tests the first example, with one more write before its first, and some arguments added to its check.
 run_example() {
   WRITE=$1 ARGUMENTS=$2 awk '
     /^```/ { if (is_inside) exit; is_inside = 1; next }
     !is_inside { next }
     /output\.write/ && !has_written { print "  output.write(\"log\", " ENVIRON["WRITE"] ")"; has_written = 1 }
     /This passes/ { sub(/output\)/, "output" ENVIRON["ARGUMENTS"] ")") }
-    { sub(/Markers\(".*"\)/, "Markers(\"seed\")"); print }
+    { print }
   ' "$package/README.md" > shop.tests
   shift 2
   stet test "$@" > printed.txt 2>&1
@@ -29,14 +29,28 @@ give_up() {
   exit 1
 }
 
-# Runs the example, which has to fail, and print the failure's text that's in expected.txt.
+has_expected_text() {
+  sed 's/^ *//' printed.txt | grep -E '^(found|card|password) ' | cmp -s - expected.txt
+}
+
+# Runs the first example, which has to fail, and print the failure's text that's in expected.txt.
 expect_text() {
   if run_example "$@"; then give_up "the test passed, though $1 was written"; fi
-  sed 's/^ *//' printed.txt | grep -E '^(found|card|password) ' | cmp -s - expected.txt \
-    || give_up "the whole text wasn't printed for $1"
+  has_expected_text || give_up "the whole text wasn't printed for $1"
 }
 
 run_example '""' '' || give_up "the example fails as it is"
+
+# Each later example goes after the first, and has to print the indented lines that follow it.
+for number in $(seq 2 "$(grep -c '^```stet' "$package/README.md")"); do
+  awk -v number="$number" '
+    /^```/ { is_inside = !is_inside; count += is_inside; next }
+    is_inside && (count == 1 || count == number) { print > "shop.tests" }
+    !is_inside && count == number && sub(/^    +/, "") { print > "expected.txt" }
+  ' "$package/README.md"
+  if stet test -v > printed.txt 2>&1; then give_up "example $number passed"; fi
+  has_expected_text || give_up "example $number doesn't print what README.md shows"
+done
 
 cat > expected.txt <<'TEXT'
 found 6 leaks:
