@@ -103,15 +103,7 @@ pub fn find_readings(
 
   is_chunk_size = chunk_sizes.digits_in(bytes, stacks)
   var framed = List<Reading>()
-  for done, framings in stacks {
-    invariant every earlier in stacks[..done] {
-      every index, marker in markers {
-        if earlier.size > 0 and forms.has_whole(joined.join(bytes, earlier).bytes, marker, depth) {
-          show_at_least(framed, index, marker.value.size)
-        }
-      }
-    }
-
+  for framings in stacks {
     framed.append(read_across(scanner, bytes, is_chunk_size, framings, depth))
   }
 

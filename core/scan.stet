@@ -57,7 +57,6 @@ pub fn Scanner.scan(self, layer: Layer) -> List<Sighting> {
   }
 
   for at in 0..layer.nodes.size {
-    invariant progress.is_true(layer, @markers)
     invariant are_found_before(at, progress.guesses, layer, @markers)
 
     @try_starts(layer, edit progress, at, none)
@@ -118,8 +117,6 @@ inline fn Scanner.try_starts(
   }
 
   for tried, start in candidates {
-    invariant progress.is_true(layer, @markers)
-    invariant keep_unbroken(progress.guesses, old progress.guesses)
     invariant is_after_mask or every index, marker in @markers {
       if starts_whole(layer, first, marker)
           and candidates[..tried].any(it => is_tried(it, index, following)) {

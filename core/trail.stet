@@ -61,6 +61,7 @@ pub fn Trail.follow(edit self, index: Int, first: Run, is_after_mask: Bool) {
   marker = @markers[index]
   var run = first
   loop {
+    // Each run comes after the last one in the value, and is really in the layer.
     invariant are_in(@runs + [run], @layer, @markers, index) and (@runs + [run])[0] == first
 
     @runs.push(run)

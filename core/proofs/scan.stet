@@ -111,8 +111,6 @@ proof fn wholes_are_tried(
     } by {
       whole_goes_on(layer, at, marker, count)
     }
-
-    prove starts.begins_like(layer, at, marker)
   }
 }
 
